@@ -1,0 +1,15 @@
+# Notes
+
+## Open questions about the spec
+- **When is a minute "recorded"?** Here, when its device saves. A crash loses what was played since the last save, and no other device ever sees that.
+- **When have story states "truly diverged"?** Here, when two branches end with different values, and neither is just an earlier point on the other's path. A branch that reached one of the other's earlier states by a different route counts as diverged, since it may have gone back there on purpose.
+- **May the player put off a choice?** Here, yes, for as long as they like. That one story can't advance on a device that knows of the rival, and everything else goes on.
+
+## Rules that must always hold
+1. My best scores never get worse.
+2. Each minute that I saved, on any device, is counted exactly once.
+3. The linked fields of a story all come from one branch. I never get one quest's choice with another's reward.
+4. Nothing that I collected is ever lost, whichever branch I choose.
+5. Choosing a branch never discards one that I wasn't shown, and never leaves me with no branch.
+6. I'm asked to choose only where my story has truly diverged.
+7. Once my devices have synced, they all hold the same save, whatever crashed and whatever the network did.
