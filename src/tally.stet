@@ -1,0 +1,38 @@
+// A count that several devices add to. Each device adds only to its own share, so the larger of two
+// copies of a share is the later one, and merging the same copy twice counts nothing twice.
+
+pub type DeviceName = Text
+pub type Count = Int where it >= 0
+
+pub type Tally { shares: Map<DeviceName, Count> = Map() }
+
+pub fn Tally.share(self, device: DeviceName) -> Count { @shares.get(device) else 0 }
+
+// The shares can add up to more than an Int holds.
+pub fn Tally.sum(self) -> i128 {
+  claim result == @shares.values().sum()
+
+  var sum: i128 = 0
+  for _, share in @shares { sum += share }
+  sum
+}
+
+pub fn Tally.raise(edit self, device: DeviceName, share: Count) {
+  claim @share(device) == max((old self).share(device), share)
+  claim every other: DeviceName { other == device or @share(other) == (old self).share(other) }
+
+  if share > @share(device) { @shares[device] = share }
+}
+
+// `merged` has the later of each device's shares in `a` and `b`.
+pub spec fn is_merge(merged: Tally, a: Tally, b: Tally) -> Bool {
+  every device: DeviceName {
+    merged.share(device) == max(a.share(device), b.share(device))
+  }
+}
+
+pub fn Tally.merge(edit self, other: Tally) {
+  claim is_merge(self, old self, other)
+
+  for device, share in other.shares { @raise(device, share) }
+}
