@@ -6,6 +6,8 @@ pub type Count = Int where it >= 0
 
 pub type Tally { shares: Map<DeviceName, Count> = Map() }
 
+pub fn Tally.new() -> Tally { Tally {} }
+
 pub fn Tally.share(self, device: DeviceName) -> Count { @shares.get(device) else 0 }
 
 // The shares can add up to more than an Int holds.

@@ -1,0 +1,76 @@
+// A linked story state. Its fields only make sense together, so a merge never looks inside a
+// branch: it keeps each one whole, until a player who has seen it plays on or chooses another.
+import ./tally { Count, DeviceName, Tally }
+
+// A value for each of the story's fields, in the order that they were declared.
+pub type Scene = List<Text>
+
+// The path has every scene that the player went through, from the opening on.
+pub data Branch { path: List<Scene>, played_on: DeviceName } where not path.is_empty()
+
+pub fn Branch.scene(self) -> read Scene { @path[@path.size - 1] }
+
+// Identifies one write of a branch. Each device numbers its own writes from 1.
+pub data Stamp { device: DeviceName, number: Count }
+
+// `seen` counts the writes of each device that this copy knows of. A write that it has seen, and no
+// longer has a branch for, was replaced, and a merge mustn't bring it back.
+pub type Story { pub readonly branches: Map<Stamp, Branch> = Map(), seen: Tally = Tally() }
+  claim every stamp, _ in @branches { stamp.number <= @seen.share(stamp.device) }
+
+pub fn Story.has_seen(self, stamp: Stamp) -> Bool { stamp.number <= @seen.share(stamp.device) }
+
+pub fn Story.has_replaced(self, stamp: Stamp) -> Bool {
+  @has_seen(stamp) and not @branches.has(stamp)
+}
+
+// `merged` has each branch of `a` and `b`, whole, unless the other side has replaced it. It has no
+// others.
+pub spec fn is_merge(merged: Story, a: Story, b: Story) -> Bool {
+  every stamp: Stamp {
+    merged.has_seen(stamp) == (a.has_seen(stamp) or b.has_seen(stamp))
+      and merged.branches.get(stamp)
+        == if a.has_replaced(stamp) or b.has_replaced(stamp) {
+          none
+        } else if a.branches.has(stamp) {
+          a.branches.get(stamp)
+        } else {
+          b.branches.get(stamp)
+        }
+  }
+}
+
+pub fn Story.merge(edit self, other: Story) {
+  claim is_merge(self, old self, other)
+
+  var branches = @branches.filter((stamp, _) => not other.has_replaced(stamp))
+  spec kept = branches
+  for stamp, branch in other.branches {
+    invariant every any_stamp: Stamp {
+      is_new =
+        other.branches.has(any_stamp) and not _rest.has(any_stamp) and not @has_seen(any_stamp)
+      branches.get(any_stamp)
+        == if is_new { other.branches.get(any_stamp) } else { kept.get(any_stamp) }
+    }
+
+    if not @has_seen(stamp) { branches[stamp] = branch }
+  }
+
+  @branches = branches
+  @seen.merge(other.seen)
+}
+
+// Puts `branch` in the place of the `replaced` ones, under a stamp that nobody has seen.
+pub fn Story.write(edit self, device: DeviceName, take branch: Branch, replaced: Set<Stamp>) {
+  claim any stamp, written in @branches { not (old self).has_seen(stamp) and written == old branch }
+  claim every stamp, kept in old @branches {
+    @branches.get(stamp) == if replaced.has(stamp) { none } else { kept }
+  }
+
+  claim every stamp, written in @branches { (old @branches).has(stamp) or written == old branch }
+
+  number = @seen.share(device) + 1
+  @seen.raise(device, number)
+  @branches.retain((stamp, _) => not replaced.has(stamp))
+  @branches[Stamp { device, number }] = branch
+}

@@ -1,0 +1,52 @@
+// A branch of a story that has one field, as in "gate cave".
+fn branch_of(places: Str, device: Str = "phone") -> Branch {
+  Branch { path: places.words().map(place => [place]), played_on: device }
+}
+
+fn merged(a: Story, b: Story) -> Story {
+  var story = a
+  story.merge(b)
+  story
+}
+
+fn rewritten(story: Story, device: Str, places: Str) -> Story {
+  var next = story
+  next.write(device, branch_of(places, device), Set.of(story.branches.keys()))
+  next
+}
+
+fn endings(story: Story) -> Text {
+  story.branches.values().map(branch => branch.scene()[0]).sorted().join(" ")
+}
+
+test "a branch that was replaced doesn't come back with an old copy" {
+  early = rewritten(Story {}, "phone", "gate cave")
+  late = rewritten(early, "console", "gate cave lair")
+  expect endings(merged(early, late)) == "lair"
+  expect endings(merged(late, early)) == "lair"
+}
+
+test "branches that were written apart are both kept" {
+  start = rewritten(Story {}, "phone", "gate")
+  cave = rewritten(start, "phone", "gate cave")
+  tower = rewritten(start, "console", "gate tower")
+  expect endings(merged(cave, tower)) == "cave tower"
+}
+
+type Copy3 = Int where 0 <= it <= 2
+type Move = write(Copy3) | pull(into: Copy3, from: Copy3)
+
+test "the order and number of merges make no difference" (moves: List<Move>) {
+  var copies = [Story {}, Story {}, Story {}]
+  for at, move in moves {
+    match move {
+      :write(own) => copies[own] = rewritten(copies[own], "device{own}", "place{at}")
+      :pull(into, from) => copies[into] = merged(copies[into], copies[from])
+    }
+  }
+
+  [a, b, c] = copies
+  expect merged(a, a) == a
+  expect merged(a, b) == merged(b, a)
+  expect merged(merged(a, b), c) == merged(a, merged(b, c))
+}
