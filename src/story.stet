@@ -18,6 +18,8 @@ pub data Stamp { device: DeviceName, number: Count }
 pub type Story { pub readonly branches: Map<Stamp, Branch> = Map(), seen: Tally = Tally() }
   claim every stamp, _ in @branches { stamp.number <= @seen.share(stamp.device) }
 
+pub fn Story.new() -> Story { Story {} }
+
 pub fn Story.has_seen(self, stamp: Stamp) -> Bool { stamp.number <= @seen.share(stamp.device) }
 
 pub fn Story.has_replaced(self, stamp: Stamp) -> Bool {
