@@ -4,6 +4,7 @@
 // Those are folded together here, when the story is read, and not in the merge. If a merge dropped
 // them, two opposite choices could between them drop every branch.
 import ./story { Branch, Scene, Stamp, Story }
+import ./tally { DeviceName }
 
 // `later` went through all of `earlier`'s scenes, in the same order, from the opening on.
 spec fn continues(later: Branch, earlier: Branch) -> Bool {
@@ -18,23 +19,36 @@ pub spec fn is_overtaken(story: Story, branch: Branch) -> Bool {
   }
 }
 
+// Two branches got as far as any did along their paths, and ended in different scenes.
+pub spec fn has_diverged(story: Story) -> Bool {
+  any _, a in story.branches {
+    any _, b in story.branches {
+      a.scene() != b.scene() and not is_overtaken(story, a) and not is_overtaken(story, b)
+    }
+  }
+}
+
 // `rival` ends in the scene that `branch` is in, or that it was played on to.
 pub spec fn stands_for(story: Story, rival: Branch, branch: Branch) -> Bool {
   any _, other in story.branches { continues(other, branch) and other.scene() == rival.scene() }
 }
 
 // Returns the branch that got furthest along `start`'s path.
-fn furthest(branches: [Branch], start: Branch) -> Branch {
+fn furthest(branches: [Branch], start: Branch) -> read Branch {
   require branches.has(start)
   claim branches.has(result) and continues(result, start)
   claim every other in branches {
     if continues(other, start) { other.path.size <= result.path.size }
   }
 
-  longest = branches
-    .filter(other => other.path.first_items(start.path.size) == start.path)
-    .max_by(other => other.path.size)
-  longest else panic("a branch continues itself")
+  var longest: read Branch = start
+  for other in branches {
+    if other.path.size > longest.path.size and other.path[..start.path.size] == start.path {
+      longest = other
+    }
+  }
+
+  longest
 }
 
 // Returns one branch for each different ending, in an order that all devices agree on.
@@ -45,6 +59,7 @@ pub fn of(story: Story) -> List<Branch> {
   }
 
   claim every rival in result { not is_overtaken(story, rival) }
+  claim (result.size >= 2) == has_diverged(story)
   claim every i in 0..result.size {
     every j in 0..i { result[i].scene() != result[j].scene() }
   }
@@ -60,5 +75,88 @@ pub fn of(story: Story) -> List<Branch> {
     if not rivals.any(rival => rival.scene() == leader.scene()) { rivals.push(leader) }
   }
 
+  prove if rivals.size >= 2 {
+    rivals[0].scene() != rivals[1].scene()
+      and story.branches.values().has(rivals[0])
+      and not is_overtaken(story, rivals[0])
+      and story.branches.values().has(rivals[1])
+      and not is_overtaken(story, rivals[1])
+  }
+
   rivals
+}
+
+// `shown` is what the answer may discard. It's fixed when the question is asked, since more
+// branches can arrive while the player thinks.
+pub type Question { pub readonly rivals: List<Branch>, pub readonly shown: Set<Stamp> }
+
+pub fn ask(story: Story) -> Question? {
+  claim (result is not none) == has_diverged(story)
+  claim if result is some(question) {
+    every stamp in question.shown {
+      story.branches.get(stamp) is some(branch)
+        and any rival in question.rivals { stands_for(story, rival, branch) }
+    }
+  }
+
+  claim if result is some(question) {
+    every rival in question.rivals { story.branches.values().has(rival) }
+  }
+
+  rivals = of(story)
+  if rivals.size < 2 { return none }
+  Question { rivals, shown: Set.of(story.branches.keys()) }
+}
+
+// The chosen branch is written again under a new stamp, so that it survives an opposite choice on
+// another device. The player is then asked once more.
+pub fn choose(edit story: Story, device: DeviceName, question: Question, at: Size) {
+  require at < question.rivals.size
+  claim story.branches.values().has(question.rivals[at])
+  claim every stamp, branch in (old story).branches {
+    story.branches.get(stamp) == if question.shown.has(stamp) { none } else { branch }
+  }
+
+  claim every stamp, branch in story.branches {
+    (old story).branches.has(stamp) or branch == question.rivals[at]
+  }
+
+  story.write(device, question.rivals[at], question.shown)
+}
+
+// New values for some of a scene's fields, by position.
+pub type Step = Map<Int, Text>
+
+spec fn is_step(before: Scene, step: Step, after: Scene) -> Bool {
+  after.size == before.size
+    and every at in 0..before.size { after[at] == (step.get(at) else before[at]) }
+}
+
+pub data Diverged {}
+
+// Plays one step on from the story's only ending, or from `opening` if it hasn't begun.
+pub fn advance(edit story: Story, device: DeviceName, opening: Scene, step: Step) {
+  claim fails == has_diverged(old story)
+  claim if fails { identical(story, old story) }
+
+  // The fields that the step leaves alone all come from one branch.
+  claim every stamp, branch in story.branches {
+    (old story).branches.has(stamp)
+      or ((old story).branches.is_empty() and is_step(opening, step, branch.scene()))
+      or any _, base in (old story).branches { is_step(base.scene(), step, branch.scene()) }
+  }
+
+  var path: List<Scene> = match of(story) {
+    [] => [opening]
+    [only] => only.path
+    else => fail Diverged {}
+  }
+
+  scene = path[path.size - 1]
+  next = List.filled_by(scene.size, at => step.get(at) else scene[at])
+
+  // A step that changes nothing mustn't make a rival for real progress on another device.
+  if next == scene { return }
+  path.push(next)
+  story.write(device, Branch { path, played_on: device }, Set.of(story.branches.keys()))
 }

@@ -38,3 +38,86 @@ test "the rivals don't depend on the order in which branches arrived" {
   there.merge(first)
   expect of(here) == of(there)
 }
+
+fn go_to(edit story: Story, device: Str, place: Str) {
+  advance(edit story, device, ["gate"], Map.of_pairs([(0, place)]))
+}
+
+fn pick(edit story: Story, device: Str, question: Question?, place: Str) {
+  asked = question else panic("there's no question")
+  at = asked.rivals.find_where(rival => rival.scene()[0] == place) else panic("it isn't a rival")
+  choose(edit story, device, asked, at)
+}
+
+fn diverged() -> Story { story_of(["gate cave", "gate tower"]) }
+
+test "a step keeps the fields that it doesn't name" {
+  var story = Story()
+  advance(edit story, "phone", ["1", "none"], Map.of_pairs([(1, "bow")]))
+  advance(edit story, "console", ["1", "none"], Map.of_pairs([(0, "2")]))
+  expect story.branches.values()
+    == [Branch { path: [["1", "none"], ["1", "bow"], ["2", "bow"]], played_on: "console" }]
+}
+
+test "a step that changes nothing makes no branch" {
+  var story = Story()
+  go_to(edit story, "phone", "gate")
+  expect story == Story()
+}
+
+test "a story that has diverged waits for a choice" {
+  var story = diverged()
+  expect go_to(edit story, "phone", "lair") fails Diverged {}
+  pick(edit story, "phone", ask(story), "tower")
+  expect ask(story) is none
+  go_to(edit story, "phone", "roof")
+  expect endings(story) == "roof"
+}
+
+test "playing on from an ending that two branches share leaves neither behind" {
+  var story = story_of(["gate cave", "gate cave lair", "gate tower lair"])
+  go_to(edit story, "phone", "hoard")
+  expect endings(story) == "hoard"
+}
+
+test "a choice keeps a third branch that arrived after the question" {
+  var story = diverged(), third = Story()
+  question = ask(story)
+  go_to(edit third, "handheld", "swamp")
+  story.merge(third)
+  pick(edit story, "phone", question, "cave")
+  expect endings(story) == "cave swamp"
+}
+
+test "two choices that were made apart are asked again only if they differ" {
+  (other_choice, expected) = each(("cave", "cave"), ("tower", "cave tower"))
+  var here = diverged(), there = diverged()
+  pick(edit here, "phone", ask(here), "cave")
+  pick(edit there, "console", ask(there), other_choice)
+  here.merge(there)
+  expect endings(here) == expected
+}
+
+test "a branch that was played on before the choice arrived is kept" {
+  (chosen, expected) = each(("cave", "lair"), ("tower", "lair tower"))
+  var here = diverged(), there = story_of(["gate cave"])
+  pick(edit here, "phone", ask(here), chosen)
+  go_to(edit there, "device0", "lair")
+  here.merge(there)
+  expect endings(here) == expected
+}
+
+test "playing on, and then choosing the other's old branch, on both sides, leaves both" {
+  var here = story_of(["gate cave"]), there = Story()
+  go_to(edit there, "device1", "tower")
+  cave = here
+  tower = there
+  go_to(edit here, "device0", "lair")
+  go_to(edit there, "device1", "roof")
+  here.merge(tower)
+  there.merge(cave)
+  pick(edit here, "device0", ask(here), "tower")
+  pick(edit there, "device1", ask(there), "cave")
+  here.merge(there)
+  expect endings(here) == "cave tower"
+}
