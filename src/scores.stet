@@ -17,6 +17,8 @@ pub spec fn is_no_worse(goal: Goal, score: Int?, than: Int?) -> Bool {
   }
 }
 
+pub fn Scores.new() -> Scores { Scores {} }
+
 pub fn Scores.get(self, field: Field) -> Int? { @best.get(field) }
 
 pub fn Scores.record(edit self, field: Field, score: Int) {

@@ -1,6 +1,6 @@
 // A linked story state. Its fields only make sense together, so a merge never looks inside a
 // branch: it keeps each one whole, until a player who has seen it plays on or chooses another.
-import ./tally { Count, DeviceName, Tally }
+import ./tally { DeviceName, Tally }
 
 // A value for each of the story's fields, in the order that they were declared.
 pub type Scene = List<Text>
@@ -11,7 +11,7 @@ pub data Branch { path: List<Scene>, played_on: DeviceName } where not path.is_e
 pub fn Branch.scene(self) -> read Scene { @path[@path.size - 1] }
 
 // Identifies one write of a branch. Each device numbers its own writes from 1.
-pub data Stamp { device: DeviceName, number: Count }
+pub data Stamp { device: DeviceName, number: Int } where number >= 1
 
 // `seen` counts the writes of each device that this copy knows of. A write that it has seen, and no
 // longer has a branch for, was replaced, and a merge mustn't bring it back.

@@ -1,0 +1,95 @@
+// A saved game, and how two copies of it are merged, field by field.
+import ./scores { Scores }
+import ./story { Story }
+import ./tally { Count, DeviceName, Tally }
+
+pub data Item { collection: Text, name: Text }
+
+// A field that nobody has played yet is missing.
+pub data Save {
+  scores: Scores = Scores(),
+  items: Set<Item> = Set(),
+  totals: Map<Text, Tally> = Map(),
+  stories: Map<Text, Story> = Map(),
+}
+
+pub fn Save.share(self, total: Text, device: DeviceName) -> Count {
+  if @totals.get(total) is some(counted) { counted.share(device) } else { 0 }
+}
+
+pub fn Save.sum(self, total: Text) -> i128 {
+  if @totals.get(total) is some(counted) { counted.sum() } else { 0 }
+}
+
+pub fn Save.story(self, name: Text) -> Story { @stories.get(name) else Story() }
+
+// No best score is worse in `later`, no item is missing, and no device's share has shrunk.
+pub spec fn keeps_progress(later: Save, earlier: Save) -> Bool {
+  (every field: scores.Field {
+    scores.is_no_worse(field.goal, later.scores.get(field), earlier.scores.get(field))
+  })
+    and (every item in earlier.items { later.items.has(item) })
+    and every total: Text {
+      every device: DeviceName { later.share(total, device) >= earlier.share(total, device) }
+    }
+}
+
+pub fn Save.merge(edit self, other: Save) {
+  claim keeps_progress(self, old self) and keeps_progress(self, other)
+  claim scores.is_merge(@scores, old @scores, other.scores)
+  claim every item in @items { (old @items).has(item) or other.items.has(item) }
+  claim every total: Text {
+    every device: DeviceName {
+      @share(total, device) == max((old self).share(total, device), other.share(total, device))
+    }
+  }
+
+  claim every name: Text {
+    story.is_merge(@story(name), (old self).story(name), other.story(name))
+  }
+
+  @scores.merge(other.scores)
+  @items.add_all(other.items)
+  merge_totals(edit @totals, other.totals)
+  merge_stories(edit @stories, other.stories)
+}
+
+spec fn tally_in(totals: Map<Text, Tally>, name: Text) -> Tally { totals.get(name) else Tally() }
+
+fn merge_totals(edit totals: Map<Text, Tally>, others: Map<Text, Tally>) {
+  claim every name: Text {
+    tally.is_merge(tally_in(totals, name), tally_in(old totals, name), tally_in(others, name))
+  }
+
+  for name, other in others {
+    invariant every key: Text {
+      if others.has(key) and not _rest.has(key) {
+        tally.is_merge(tally_in(totals, key), tally_in(old totals, key), tally_in(others, key))
+      } else {
+        identical(totals.get(key), (old totals).get(key))
+      }
+    }
+
+    totals.get_or_insert(name, Tally()).merge(other)
+  }
+}
+
+spec fn story_in(stories: Map<Text, Story>, name: Text) -> Story { stories.get(name) else Story() }
+
+fn merge_stories(edit stories: Map<Text, Story>, others: Map<Text, Story>) {
+  claim every name: Text {
+    story.is_merge(story_in(stories, name), story_in(old stories, name), story_in(others, name))
+  }
+
+  for name, other in others {
+    invariant every key: Text {
+      if others.has(key) and not _rest.has(key) {
+        story.is_merge(story_in(stories, key), story_in(old stories, key), story_in(others, key))
+      } else {
+        identical(stories.get(key), (old stories).get(key))
+      }
+    }
+
+    stories.get_or_insert(name, Story()).merge(other)
+  }
+}
