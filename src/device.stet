@@ -1,0 +1,130 @@
+// The rules that each console or phone follows.
+//
+// Play goes to memory, and a save merges it into the disk in one write, as if it had come from
+// another device. So a sync can arrive in the middle of a session without disturbing it.
+import ./rivals { Question }
+import ./save { Item, Save, keeps_progress }
+import ./scores
+import ./story { Scene }
+import ./tally { Count, DeviceName, Tally }
+
+pub type Play =
+  | score(scores.Field, Int)
+  | collect(Item)
+  | add(total: Text, amount: Count)
+  | advance(story: Text, opening: Scene, step: rivals.Step)
+
+pub table Refusal | message: Str {
+  too_large       | "that total is too large to add to"
+  diverged        | "that story has diverged, so a branch has to be chosen first"
+  not_asked       | "no choice has been shown for that story"
+  no_such_branch  | "no branch with that number was shown"
+}
+
+// All that a crash loses.
+type Memory {
+  unsaved: Save = Save {},                 // Just the fields that were played since the last save.
+  questions: Map<Text, Question> = Map(),  // What the player was last shown, by story.
+}
+
+pub type Device { pub readonly name: DeviceName, pub readonly saved: Save, memory: Memory }
+  // Whatever happens to a device, it keeps its best scores, its items and what it has counted.
+  claim every method { keeps_progress(@saved, old @saved) }
+  // A device only adds to its own share of a total.
+  claim every _, counted in @memory.unsaved.totals {
+    every other: DeviceName { other == @name or counted.share(other) == 0 }
+  }
+
+pub fn Device.new(name: Str) -> Device { Device { name, saved: Save {}, memory: Memory {} } }
+
+pub fn Device.has_unsaved(self) -> Bool { @memory.unsaved != Save {} }
+
+// All that was added to a total on this device, whether or not it's saved yet.
+fn Device.own_share(self, total: Text) -> Count {
+  max(@saved.share(total, @name), @memory.unsaved.share(total, @name))
+}
+
+pub fn Device.play(edit self, play: Play) {
+  claim identical(@saved, old @saved)
+  claim every total: Text {
+    added = if succeeds and play is :add(name, amount) and name == total { amount } else { 0 }
+    @own_share(total) == (old self).own_share(total) + added
+  }
+
+  match play {
+    :score(field, score) => @memory.unsaved.scores.record(field, score)
+    :collect(item) => @memory.unsaved.items.add(item)
+    :add(total, amount) => {
+      share = @own_share(total).checked_add(amount) else fail Refusal.too_large
+      @memory.unsaved.totals.get_or_insert(total, Tally()).raise(@name, share)
+    }
+    :advance(name, opening, step) => {
+      // A session stays on the branch that it began on, whatever has reached the disk since.
+      var playing = copy @memory.unsaved.stories.get(name) else @saved.story(name)
+      rivals.advance(edit playing, @name, opening, step) catch _ { fail Refusal.diverged }
+      @memory.unsaved.stories[name] = playing
+    }
+  }
+}
+
+pub fn Device.save(edit self) {
+  claim keeps_progress(@saved, old @memory.unsaved)
+  claim every total: Text {
+    every device: DeviceName {
+      @saved.share(total, device)
+        == if device == @name {
+          (old self).own_share(total)
+        } else {
+          (old @saved).share(total, device)
+        }
+    }
+  }
+
+  unsaved = replace(edit @memory.unsaved, Save {})
+  @saved.merge(unsaved)
+}
+
+// The device starts again at once.
+pub fn Device.crash(edit self) {
+  claim identical(@saved, old @saved)
+
+  @memory = Memory {}
+}
+
+// Returns the question to show the player, if the saved story has diverged.
+pub fn Device.ask(edit self, name: Text) -> Question? {
+  claim (result is not none) == rivals.has_diverged(@saved.story(name))
+  claim identical(@saved, old @saved)
+
+  question = rivals.ask(@saved.story(name))
+  if question is some(asked) {
+    @memory.questions[name] = asked
+  } else {
+    @memory.questions.swap_remove(name)
+  }
+
+  question
+}
+
+// Answers the question that was last shown for a story, and saves.
+pub fn Device.choose(edit self, name: Text, at: Int) {
+  claim if fails { identical(self, old self) }
+
+  // A branch that wasn't shown stays, unless the player's own unsaved steps carried on from it.
+  claim every stamp, branch in (old @saved).story(name).branches {
+    was_shown = (old @memory).questions.get(name) is some(asked) and asked.shown.has(stamp)
+    was_shown
+      or (old @memory).unsaved.story(name).has_replaced(stamp)
+      or @saved.story(name).branches.get(stamp) == branch
+  }
+
+  question = @memory.questions.get(name) else fail Refusal.not_asked
+  if not (0 <= at < question.rivals.size) { fail Refusal.no_such_branch }
+
+  // This has to come first, or the choice could take a stamp that an unsaved step already has.
+  @save()
+  var chosen = @saved.story(name)
+  rivals.choose(edit chosen, @name, question, at)
+  @saved.stories[name] = chosen
+  @memory.questions.swap_remove(name)
+}

@@ -1,0 +1,78 @@
+fn minutes(amount: Count) -> Play { :add("minutes", amount) }
+fn go_to(place: Str) -> Play { :advance("quest", ["gate"], Map.of_pairs([(0, place)])) }
+
+fn after(name: Str, plays: [Play]) -> Device {
+  var device = Device(name)
+  for play in plays { device.play(play) }
+  device.save()
+  device
+}
+
+fn Device.hear_from(edit self, other: Device) { @saved.merge(other.saved) }
+
+fn endings(device: Device) -> Text {
+  rivals.of(device.saved.story("quest")).map(rival => rival.scene()[0]).join(" ")
+}
+
+fn diverged() -> Device {
+  var phone = after("phone", [go_to("cave")])
+  phone.hear_from(after("console", [go_to("tower")]))
+  phone
+}
+
+test "a crash loses what wasn't saved, and nothing else" {
+  var phone = after("phone", [minutes(10), minutes(5), go_to("cave")])
+  phone.play(minutes(100))
+  phone.play(go_to("lair"))
+  phone.crash()
+  phone.play(minutes(1))
+  phone.save()
+  phone.save()
+  expect phone.saved.sum("minutes") == 16
+  expect endings(phone) == "cave"
+}
+
+test "a share that would overflow is refused" {
+  var phone = after("phone", [minutes(Int.max_value())])
+  expect phone.play(minutes(1)) fails Refusal.too_large
+  expect not phone.has_unsaved()
+}
+
+test "a branch that arrives during a session is neither mixed in nor overwritten" {
+  var phone = Device("phone")
+  phone.play(go_to("cave"))
+  phone.hear_from(after("console", [go_to("tower")]))
+  phone.play(go_to("lair"))
+  phone.save()
+  expect endings(phone) == "lair tower"
+  expect phone.play(go_to("hoard")) fails Refusal.diverged
+}
+
+test "a choice has to be one that was shown, since the last crash" {
+  var phone = diverged()
+  expect phone.choose("quest", 0) fails Refusal.not_asked
+  _ = phone.ask("quest")
+  expect phone.choose("quest", each(-1, 2)) fails Refusal.no_such_branch
+  phone.crash()
+  expect phone.choose("quest", 0) fails Refusal.not_asked
+}
+
+test "a choice survives a crash, along with what was collected before it" {
+  var phone = diverged()
+  badge = Item { collection: "badges", name: "spelunker" }
+  phone.play(:collect(badge))
+  _ = phone.ask("quest")
+  phone.choose("quest", 1)
+  phone.crash()
+  expect endings(phone) == "tower"
+  expect phone.saved.items.has(badge)
+}
+
+test "a choice keeps steps that were unsaved, and so weren't shown" {
+  var phone = after("phone", [go_to("cave")])
+  phone.play(go_to("lair"))
+  phone.hear_from(after("console", [go_to("tower")]))
+  _ = phone.ask("quest")
+  phone.choose("quest", 1)
+  expect endings(phone) == "lair tower"
+}
