@@ -2,6 +2,9 @@
 //
 // Play goes to memory, and a save merges it into the disk in one write, as if it had come from
 // another device. So a sync can arrive in the middle of a session without disturbing it.
+//
+// To sync, a device offers its whole save to each peer, over and over, until that peer confirms it.
+// Merging an offer twice, or late, does no harm, so the network needn't promise anything.
 import ./rivals { Question }
 import ./save { Item, Save, keeps_progress }
 import ./scores
@@ -21,13 +24,27 @@ pub table Refusal | message: Str {
   no_such_branch  | "no branch with that number was shown"
 }
 
+// Counts the changes to one device's disk.
+pub type Revision = Count
+
+pub type Message = offer(Revision, Frozen<Save>) | confirm(Revision)
+pub data Packet { from: DeviceName, to: DeviceName, message: Message }
+
 // All that a crash loses.
 type Memory {
   unsaved: Save = Save {},                 // Just the fields that were played since the last save.
   questions: Map<Text, Question> = Map(),  // What the player was last shown, by story.
+  confirmed: Tally = Tally(),              // The latest of our revisions that each peer has saved.
 }
 
-pub type Device { pub readonly name: DeviceName, pub readonly saved: Save, memory: Memory }
+// The revision is on the disk with the save, so a confirmation from before a crash can't be taken
+// for one of something newer.
+pub type Device {
+  pub readonly name: DeviceName,
+  pub readonly saved: Save,
+  revision: Revision = 0,
+  memory: Memory,
+}
   // Whatever happens to a device, it keeps its best scores, its items and what it has counted.
   claim every method { keeps_progress(@saved, old @saved) }
   // A device only adds to its own share of a total.
@@ -68,7 +85,7 @@ pub fn Device.play(edit self, play: Play) {
 }
 
 pub fn Device.save(edit self) {
-  claim keeps_progress(@saved, old @memory.unsaved)
+  claim save.is_merge(@saved, old @saved, old @memory.unsaved)
   claim every total: Text {
     every device: DeviceName {
       @saved.share(total, device)
@@ -80,6 +97,7 @@ pub fn Device.save(edit self) {
     }
   }
 
+  if @has_unsaved() { @revision += 1 }
   unsaved = replace(edit @memory.unsaved, Save {})
   @saved.merge(unsaved)
 }
@@ -126,5 +144,47 @@ pub fn Device.choose(edit self, name: Text, at: Int) {
   var chosen = @saved.story(name)
   rivals.choose(edit chosen, @name, question, at)
   @saved.stories[name] = chosen
+  @revision += 1
   @memory.questions.swap_remove(name)
+}
+
+pub fn Device.has_news_for(self, peer: DeviceName) -> Bool {
+  peer != @name and @memory.confirmed.share(peer) < @revision
+}
+
+pub fn Device.offers(self, peers: [DeviceName]) -> List<Packet> {
+  // Only what's saved may leave. After a crash, this device would count unsaved minutes and number
+  // unsaved branches afresh, and its peers would take the new ones for those that they already had.
+  claim every packet in result {
+    packet.message is :offer(_, offered) and identical(offered.value, @saved)
+  }
+
+  waiting = peers.filter(peer => @has_news_for(peer))
+  if waiting.is_empty() { return [] }
+  offer = Message.offer(@revision, Frozen.of(@saved))
+  waiting.map(peer => Packet { from: @name, to: peer, message: offer })
+}
+
+// Returns the reply, if there is one.
+pub fn Device.receive(edit self, packet: Packet) -> Packet? {
+  claim if packet.message is :offer(_, offered) {
+    save.is_merge(@saved, old @saved, offered.value)
+  } else {
+    identical(@saved, old @saved)
+  }
+
+  match packet.message {
+    :offer(revision, offered) => {
+      before = @saved
+      @saved.merge(offered.value)
+
+      // What's new here is passed on, so progress reaches devices that are never online together.
+      if @saved != before { @revision += 1 }
+      Packet { from: @name, to: packet.from, message: :confirm(revision) }
+    }
+    :confirm(revision) => {
+      @memory.confirmed.raise(packet.from, revision)
+      none
+    }
+  }
 }

@@ -8,7 +8,16 @@ fn after(name: Str, plays: [Play]) -> Device {
   device
 }
 
-fn Device.hear_from(edit self, other: Device) { @saved.merge(other.saved) }
+fn Device.offer_to(self, peer: Device) -> Packet {
+  [packet] = @offers([peer.name]) else panic("there should be one offer")
+  packet
+}
+
+fn Device.confirm(edit self, offer: Packet) -> Packet {
+  @receive(offer) else panic("there should be a reply")
+}
+
+fn Device.hear_from(edit self, other: Device) { _ = @confirm(other.offer_to(self)) }
 
 fn endings(device: Device) -> Text {
   rivals.of(device.saved.story("quest")).map(rival => rival.scene()[0]).join(" ")
@@ -75,4 +84,34 @@ test "a choice keeps steps that were unsaved, and so weren't shown" {
   _ = phone.ask("quest")
   phone.choose("quest", 1)
   expect endings(phone) == "lair tower"
+}
+
+test "a save is offered until it's confirmed, and again after a crash" {
+  var phone = after("phone", [minutes(10)]), console = Device("console")
+  expect console.offers(["phone", "console"]).is_empty()
+  reply = console.confirm(phone.offer_to(console))
+  expect phone.has_news_for("console")
+  expect phone.receive(reply) is none
+  expect phone.offers(["phone", "console"]).is_empty()
+  phone.crash()
+  console.hear_from(phone)
+  expect console.saved.sum("minutes") == 10
+}
+
+test "a late confirmation doesn't hold back a newer save" {
+  var phone = after("phone", [minutes(10)]), console = Device("console")
+  late = console.confirm(phone.offer_to(console))
+  phone.crash()
+  phone.play(minutes(5))
+  phone.save()
+  _ = phone.receive(late)
+  console.hear_from(phone)
+  expect console.saved.sum("minutes") == 15
+}
+
+test "unsaved minutes aren't offered" {
+  var phone = after("phone", [minutes(10)]), console = Device("console")
+  phone.play(minutes(100))
+  console.hear_from(phone)
+  expect console.saved.sum("minutes") == 10
 }

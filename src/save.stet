@@ -34,19 +34,25 @@ pub spec fn keeps_progress(later: Save, earlier: Save) -> Bool {
     }
 }
 
-pub fn Save.merge(edit self, other: Save) {
-  claim keeps_progress(self, old self) and keeps_progress(self, other)
-  claim scores.is_merge(@scores, old @scores, other.scores)
-  claim every item in @items { (old @items).has(item) or other.items.has(item) }
-  claim every total: Text {
-    every device: DeviceName {
-      @share(total, device) == max((old self).share(total, device), other.share(total, device))
+// Each field of `merged` is the merge of that field in `a` and `b`.
+pub spec fn is_merge(merged: Save, a: Save, b: Save) -> Bool {
+  scores.is_merge(merged.scores, a.scores, b.scores)
+    and (every item: Item {
+      merged.items.has(item) == (a.items.has(item) or b.items.has(item))
+    })
+    and (every total: Text {
+      every device: DeviceName {
+        merged.share(total, device) == max(a.share(total, device), b.share(total, device))
+      }
+    })
+    and every name: Text {
+      story.is_merge(merged.story(name), a.story(name), b.story(name))
     }
-  }
+}
 
-  claim every name: Text {
-    story.is_merge(@story(name), (old self).story(name), other.story(name))
-  }
+pub fn Save.merge(edit self, other: Save) {
+  claim is_merge(self, old self, other)
+  claim keeps_progress(self, old self) and keeps_progress(self, other)
 
   @scores.merge(other.scores)
   @items.add_all(other.items)
