@@ -4,7 +4,7 @@
 pub type DeviceName = Text
 pub type Count = Int where it >= 0
 
-pub type Tally { shares: Map<DeviceName, Count> = Map() }
+pub type Tally { pub readonly shares: Map<DeviceName, Count> = Map() }
 
 pub fn Tally.new() -> Tally { Tally {} }
 

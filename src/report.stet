@@ -1,0 +1,49 @@
+// Words a save for the player. Devices that hold the same save print the same text.
+import ./game { Game, Kind, Plot }
+import ./rivals
+import ./save { Save }
+import ./scores
+import ./story { Branch, Scene }
+
+fn scene_text(plot: Plot, scene: Scene) -> Text {
+  List.filled_by(scene.size, at => "{plot.fields[at]}={scene[at]}").join(" ")
+}
+
+// One line for each branch, with the number that chooses it.
+pub fn choices(plot: Plot, branches: [Branch]) -> Text {
+  List
+    .filled_by(branches.size, at => {
+      branch = branches[at]
+      "    {at + 1}) {scene_text(plot, branch.scene())} (played on {branch.played_on})"
+    })
+    .join("\n")
+}
+
+fn total_text(save: Save, name: Text) -> Text {
+  counted = save.totals.get(name) else return "0"
+  if counted.shares.is_empty() { return "0" }
+  shares = counted.shares.keys().sorted().map(device => "{device} {counted.share(device)}")
+  "{save.sum(name)} ({shares.join(", ")})"
+}
+
+fn field_text(save: Save, name: Text, kind: Kind) -> Text {
+  match kind {
+    :best(goal) => save.scores.get(scores.Field { name, goal }).map(best => "{best}") else "-"
+    :collection => {
+      names = save.items.keys().filter(item => item.collection == name).map(item => item.name)
+      if names.is_empty() { "-" } else { names.sorted().join(", ") }
+    }
+    :total => total_text(save, name)
+    :story(plot) => match rivals.of(save.story(name)) {
+      [] => scene_text(plot, plot.opening)
+      [only] => scene_text(plot, only.scene())
+      several => "has diverged:\n{choices(plot, several)}"
+    }
+  }
+}
+
+pub fn of(game: Game, save: Save, title: Str) -> Text {
+  width = game.map((name, _) => name.char_count()).max() else 0
+  lines = game.map((name, kind) => "\n  {name.pad_end(width)}  {field_text(save, name, kind)}")
+  "{title}:{lines.join("")}"
+}
