@@ -1,0 +1,201 @@
+// Reads a script: the game's fields and devices, and then what happens to them. README.md lists
+// the lines.
+import ./device { Play }
+import ./game { Game, Kind, Plot }
+import ./network { Conditions, Percent }
+import ./rivals
+import ./save { Item }
+import ./scores { Goal }
+import ./tally { Count, DeviceName }
+
+pub type Action =
+  | play(Play)
+  | save
+  | crash
+  | go_offline
+  | go_online
+  | show
+  | choose(story: Text, at: Int)
+
+pub type Event = act(DeviceName, Action) | network(Conditions) | wait(rounds: Count) | sync
+
+pub data Line { number: Int, event: Event }
+
+pub type Script {
+  pub readonly game: Game = Map(),
+  pub readonly devices: List<DeviceName> = [],
+  pub readonly lines: List<Line> = [],
+  conditions: Conditions = Conditions {},  // As the latest `network` line left them.
+}
+
+// `line` is none if the script as a whole is at fault.
+pub data Invalid { line: Int?, message: Text }
+
+data Mistake { message: Text }
+
+fn mistake(message: Str) -> Mistake { Mistake { message } }
+
+fn parse_int(word: Str, least: Int) -> Int {
+  if word.to_int() is some(number) and number >= least { return number }
+  fail mistake("expected a whole number from {least} to {Int.max_value()}, but found '{word}'")
+}
+
+// Reads words such as `ally=crown`.
+fn parse_settings(words: [Str]) -> Map<Text, Text> {
+  var settings = Map<Text, Text>()
+  for word in words {
+    (name, rest) = word.cut('=')
+    value = rest else ""
+    if name == "" or value == "" { fail mistake("expected NAME=VALUE, but found '{word}'") }
+    if settings.has(name) { fail mistake("'{name}' is given twice") }
+    settings[name] = value
+  }
+
+  settings
+}
+
+fn Script.declare(edit self, name: Str, kind: Kind) {
+  if not @lines.is_empty() {
+    fail mistake("fields have to be declared before anything happens")
+  }
+
+  if @game.has(name) { fail mistake("the field '{name}' is already declared") }
+  @game[name] = kind
+}
+
+fn Script.add_device(edit self, name: Str) {
+  if not @lines.is_empty() {
+    fail mistake("devices have to be declared before anything happens")
+  }
+
+  if @devices.has(name) { fail mistake("the device '{name}' is already declared") }
+  @devices.push(name)
+}
+
+fn Script.kind(self, name: Str) -> read Kind {
+  @game.get(name) else fail mistake("no field is called '{name}'")
+}
+
+fn Script.plot(self, name: Str) -> Plot {
+  :story(plot) = @kind(name) else fail mistake("'{name}' isn't a story")
+  plot
+}
+
+fn Script.parse_advance(self, name: Str, words: [Str]) -> Play {
+  plot = @plot(name)
+  var step: rivals.Step = Map()
+  for field, value in parse_settings(words) {
+    at = plot.fields.find(field) else fail mistake("the story '{name}' has no field '{field}'")
+    step[at] = value
+  }
+
+  :advance(name, plot.opening, step)
+}
+
+fn Script.parse_action(self, words: [Str]) -> Action {
+  match words {
+    ["score", name, score] => {
+      :best(goal) = @kind(name) else fail mistake("'{name}' isn't a best score")
+      :play(:score(scores.Field { name, goal }, parse_int(score, Int.min_value())))
+    }
+    ["collect", collection, name] => {
+      if @kind(collection) is not :collection { fail mistake("'{collection}' isn't a collection") }
+      :play(:collect(Item { collection, name }))
+    }
+    ["add", name, amount] => {
+      if @kind(name) is not :total { fail mistake("'{name}' isn't a total") }
+      :play(:add(name, parse_int(amount, 0)))
+    }
+    ["advance", name, _, ..] => :play(@parse_advance(name, words[2..]))
+    ["choose", name, number] => {
+      _ = @plot(name)
+      :choose(name, parse_int(number, 1) - 1)
+    }
+    ["save"] => :save
+    ["crash"] => :crash
+    ["offline"] => :go_offline
+    ["online"] => :go_online
+    ["show"] => :show
+    else => fail mistake(
+      "expected score FIELD N, collect FIELD ITEM, add FIELD N, advance STORY NAME=VALUE..., "
+        + "choose STORY N, save, crash, offline, online or show"
+    )
+  }
+}
+
+fn Script.change_conditions(edit self, words: [Str]) {
+  for name, value in parse_settings(words) {
+    some(number) = value.to_int() else fail mistake("'{value}' isn't a percentage from 0 to 99")
+    percent = Percent.of(number) else fail mistake("'{value}' isn't a percentage from 0 to 99")
+    match name {
+      "loss" => @conditions.loss = percent
+      "delay" => @conditions.delay = percent
+      "repeat" => @conditions.repeat = percent
+      else => fail mistake("expected loss, delay or repeat, but found '{name}'")
+    }
+  }
+}
+
+// Returns none for a declaration.
+fn Script.parse_line(edit self, words: [Str]) -> Event? {
+  match words {
+    [] => {}
+    ["best", name, word] => {
+      goal =
+        Goal.from_name(word) else fail mistake("expected highest or lowest, but found '{word}'")
+      @declare(name, :best(goal))
+    }
+    ["collection", name] => @declare(name, :collection)
+    ["total", name] => @declare(name, :total)
+    ["story", name, _, ..] => {
+      settings = parse_settings(words[2..])
+      @declare(name, :story(Plot { fields: settings.keys(), opening: settings.values() }))
+    }
+    ["device", name] => @add_device(name)
+    ["network", _, ..] => {
+      @change_conditions(words[1..])
+      return :network(@conditions)
+    }
+    ["wait", rounds] => return :wait(parse_int(rounds, 0))
+    ["sync"] => return :sync
+    [first, ..] => {
+      name = first.strip_suffix(":") else fail mistake(
+        "expected best NAME highest|lowest, collection NAME, total NAME, story NAME NAME=VALUE..., "
+          + "device NAME, network NAME=PERCENT..., wait N, sync or DEVICE: ACTION"
+      )
+      if not @devices.has(name) { fail mistake("no device is called '{name}'") }
+      return :act(name, @parse_action(words[1..]))
+    }
+  }
+
+  none
+}
+
+// Leaves out any comment. The words end up on a terminal, so they can't hold control characters.
+fn words_of(line: Str) -> List<Str> {
+  var words = List<Str>()
+  for word in line.words() {
+    if word.starts_with("#") { break }
+    if word.chars.any(c => c.is_unsafe_to_print()) { fail mistake("it has a control character") }
+    words.push(word)
+  }
+
+  words
+}
+
+pub fn parse(text: Str) -> Script {
+  var script = Script {}
+  for at, line in text.trim_prefix("\u{feff}").lines() {
+    parsed = script.parse_line(words_of(line)) catch e {
+      fail Invalid { line: at + 1, message: e.message }
+    }
+
+    if parsed is some(event) { script.lines.push(Line { number: at + 1, event }) }
+  }
+
+  if script.devices.is_empty() {
+    fail Invalid { line: none, message: "no device is declared" }
+  }
+
+  script
+}

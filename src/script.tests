@@ -1,0 +1,62 @@
+const declarations = """
+  best lap lowest  # in seconds
+  collection badges
+  total minutes
+  story war ally=none reward=stick
+  device phone
+
+  """
+
+fn events(lines: Str) -> List<Event> { parse(declarations + lines).lines.map(line => line.event) }
+
+fn complaint(lines: Str) -> Text {
+  _ = parse(declarations + lines) catch e { return e.message }
+  "accepted"
+}
+
+fn on_phone(action: Action) -> List<Event> { [:act("phone", action)] }
+
+test "each kind of line is read" {
+  expect events("phone: score lap -3")
+    == on_phone(:play(:score(scores.Field { name: "lap", goal: :lowest }, -3)))
+  expect events("phone: collect badges no#1 # why")
+    == on_phone(:play(:collect(Item { collection: "badges", name: "no#1" })))
+  expect events("\tphone:  add minutes 0\r\n") == on_phone(:play(:add("minutes", 0)))
+  expect events("phone: advance war reward=bow")
+    == on_phone(:play(:advance("war", ["none", "stick"], Map.of_pairs([(1, "bow")]))))
+  expect events("phone: choose war 2") == on_phone(:choose("war", 1))
+  expect events("wait 3\n\nsync") == [:wait(3), :sync]
+}
+
+test "a network line changes only the conditions that it names" {
+  expect events("network loss=99 delay=0\nnetwork repeat=5")[1]
+    == :network(Conditions { loss: 99, delay: 0, repeat: 5 })
+}
+
+test complaint {
+  "total lap"                => "the field 'lap' is already declared"
+  "device phone"             => "the device 'phone' is already declared"
+  "sync\ntotal coins"        => "fields have to be declared before anything happens"
+  "sync\ndevice console"     => "devices have to be declared before anything happens"
+  "best points most"         => "expected highest or lowest, but found 'most'"
+  "story love partner"       => "expected NAME=VALUE, but found 'partner'"
+  "story love a=1 a=2"       => "'a' is given twice"
+  "console: save"            => "no device is called 'console'"
+  "phone: add coins 1"       => "no field is called 'coins'"
+  "phone: add lap 1"         => "'lap' isn't a total"
+  "phone: score minutes 1"   => "'minutes' isn't a best score"
+  "phone: collect war sword" => "'war' isn't a collection"
+  "phone: choose badges 1"   => "'badges' isn't a story"
+  "phone: advance war lap=1" => "the story 'war' has no field 'lap'"
+  "phone: add minutes -1"    => "expected a whole number from 0 to 9223372036854775807, but found '-1'"
+  "phone: choose war 0"      => "expected a whole number from 1 to 9223372036854775807, but found '0'"
+  "network loss=100"         => "'100' isn't a percentage from 0 to 99"
+  "network lag=1"            => "expected loss, delay or repeat, but found 'lag'"
+  "device \u{1b}[2J"         => "it has a control character"
+}
+
+test "a mistake says where it is" {
+  expect parse("device phone\n\nphone: jump") fails Invalid { line: 3, .. }
+  expect parse("\u{feff}device phone\nstory war") fails Invalid { line: 2, .. }
+  expect parse("total minutes") fails Invalid { line: none, .. }
+}
