@@ -1,0 +1,64 @@
+// Carries out a script's events, and returns what's to be printed.
+import ./game { Game }
+import ./report
+import ./script { Action, Event, Script }
+import ./tally { DeviceName }
+import ./world { World }
+
+pub type Simulation { game: Game, world: World }
+
+pub fn Simulation.new(script: Script, seed: Int) -> Simulation {
+  Simulation { game: script.game, world: World(script.devices, seed) }
+}
+
+// The branches that this lists are the ones that a later `choose` is about.
+fn Simulation.show(edit self, name: DeviceName, title: Str) -> Text {
+  edit device = @world.devices[name]
+  for field, kind in @game {
+    if kind is :story(_) { _ = device.ask(field) }
+  }
+
+  note = if device.has_unsaved() { " (without its unsaved progress)" } else { "" }
+  report.of(@game, device.saved, "{title}{note}")
+}
+
+fn Simulation.act(edit self, name: DeviceName, action: Action) -> Text? {
+  match action {
+    :play(play) => @world.devices[name].play(play)
+    :save => @world.devices[name].save()
+    :crash => @world.devices[name].crash()
+    :go_offline => @world.offline.add(name)
+    :go_online => @world.offline.swap_remove(name)
+    :show => return @show(name, name)
+    :choose(story, at) => @world.devices[name].choose(story, at)
+  }
+
+  none
+}
+
+// Fails if the device refuses, which changes nothing.
+pub fn Simulation.perform(edit self, event: Event) -> Text? {
+  match event {
+    :act(name, action) => return @act(name, action)
+    :network(conditions) => @world.network.conditions = conditions
+    :wait(rounds) => for _ in 0..rounds { @world.run_round() }
+    :sync => @world.sync()
+  }
+
+  none
+}
+
+// After the script, the player is at the first device.
+fn Simulation.home(self) -> DeviceName { @world.devices.key_at(0) }
+
+// Has every device save, come online and sync. Returns the save that they then all hold.
+pub fn Simulation.merge_all(edit self) -> Text {
+  for name in @world.devices.keys() { @world.devices[name].save() }
+  @world.offline.clear()
+  @world.sync()
+
+  traffic = @world.network.traffic
+  summary = "Synced {@world.devices.size.with_noun("device", "devices")}. "
+    + "Packets so far: {traffic.sent} sent, {traffic.lost} lost, {traffic.repeated} repeated."
+  "{summary}\n{@show(@home(), "Merged save")}"
+}
