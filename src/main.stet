@@ -3,15 +3,43 @@ import cli
 import io
 import system
 import ./script { Script }
-import ./simulation { Simulation }
+import ./simulation { Choice, Simulation }
 
-// Plays a script on simulated devices, syncs them, and prints the merged save.
+// Plays a script on simulated devices, syncs them, and prints the merged save. Where a story has
+// diverged, asks which branch to keep.
 data Options {
   script: cli.File,
   seed: Int = 1,  // decides what the network does
 }
 
 Options is cli.Cli { script as "SCRIPT", seed as "--seed N" }
+
+// Returns the position of the branch to keep, or none if the player would rather not say yet.
+fn ask(choice: Choice) -> Int? {
+  loop {
+    Console.print(
+      "Which branch of {choice.story} do you keep? "
+        + "Type 1 to {choice.branch_count}, or just Enter to keep them all for now."
+    )
+    answer = try io.read_stdin_line(system.no_limit)
+    if answer.trim().is_empty() { return none }
+    if answer.trim().to_int() is some(number) and 1 <= number <= choice.branch_count {
+      return number - 1
+    }
+  }
+}
+
+fn settle(edit simulation: Simulation) {
+  Console.print(simulation.merge_all())
+  var has_chosen = false
+  for choice in simulation.open_choices() {
+    at = ask(choice) else continue
+    simulation.choose(choice.story, at)
+    has_chosen = true
+  }
+
+  if has_chosen { Console.print(simulation.merge_all()) }
+}
 
 fn run(script: Script, seed: Int) {
   var simulation = Simulation(script, seed)
@@ -25,7 +53,7 @@ fn run(script: Script, seed: Int) {
     if output is some(text) { Console.print(text) }
   }
 
-  Console.print(simulation.merge_all())
+  settle(edit simulation)
 }
 
 fn report_error(message: Str) -> u8 { io.report(2, "savemerge: {system.unquoted_line(message)}") }
@@ -38,6 +66,6 @@ fn main() -> u8 {
     return report_error("{place}{e.message}")
   }
 
-  run(parsed, options.seed)
+  run(parsed, options.seed) catch e { return report_error("{e}") }
   0
 }

@@ -22,9 +22,13 @@ fn printed(result: CommandResult) -> Text {
   result.stdout.lines().filter(line => not line.starts_with("Synced ")).join("\n")
 }
 
+fn prompt(story: Str) -> Text {
+  "Which branch of {story} do you keep? Type 1 to 2, or just Enter to keep them all for now."
+}
+
 test "the example merges alike, whatever the network does" (seed: u32) with scenarios {
   with_script(road_trip.utf8_lossy(), () => {
-    expect printed(run_command("script --seed {seed}")) == """
+    expect printed(run_command("script --seed {seed}", input: "2\n")) == """
       Merged save:
         high_score    9100
         fastest_lap   58
@@ -33,6 +37,14 @@ test "the example merges alike, whatever the network does" (seed: u32) with scen
         war           has diverged:
           1) chapter=3 ally=crown reward=greatsword (played on console)
           2) chapter=3 ally=rebels reward=longbow (played on phone)
+        romance       partner=mira
+      {prompt("war")}
+      Merged save:
+        high_score    9100
+        fastest_lap   58
+        achievements  knighted, outlaw
+        minutes       115 (console 90, phone 25)
+        war           chapter=3 ally=rebels reward=longbow
         romance       partner=mira
       """
   })
@@ -67,6 +79,55 @@ test "a choice keeps every badge, and a third branch that wasn't shown" with sce
         war     has diverged:
           1) ally=pirates reward=ship (played on handheld)
           2) ally=rebels reward=bow (played on phone)
+      {prompt("war")}
+      """
+  })
+}
+
+test "nothing is asked if one device just got further, or both did the same" with scenarios {
+  lines = """
+    console: advance war ally=crown
+    phone: advance war ally=crown
+    handheld: advance war ally=crown
+    handheld: advance war reward=sword
+    """
+  with_script(declarations + lines, () => {
+    expect printed(run_command("script"))
+      == "Merged save:\n  badges  -\n  war     ally=crown reward=sword"
+  })
+}
+
+test "each story is asked about until it's answered or put off" with scenarios {
+  text = """
+    story war ally=none
+    story love partner=none
+    device console
+    device phone
+    console: advance war ally=crown
+    console: advance love partner=ash
+    phone: advance war ally=rebels
+    phone: advance love partner=mira
+    """
+  war = """
+      war   has diverged:
+        1) ally=crown (played on console)
+        2) ally=rebels (played on phone)
+    """
+  before = """
+    Merged save:
+    {war}
+      love  has diverged:
+        1) partner=ash (played on console)
+        2) partner=mira (played on phone)
+    """
+  with_script(text, () => {
+    expect printed(run_command("script")) == "{before}\n{prompt("war")}\n{prompt("love")}"
+    expect printed(run_command("script", input: "\n0\n3\nash\n 1 \r\n")) == """
+      {before}
+      {prompt("war")}
+      {"{prompt("love")}\n".repeat(4)}Merged save:
+      {war}
+        love  partner=ash
       """
   })
 }

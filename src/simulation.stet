@@ -1,6 +1,7 @@
 // Carries out a script's events, and returns what's to be printed.
 import ./game { Game }
 import ./report
+import ./rivals
 import ./script { Action, Event, Script }
 import ./tally { DeviceName }
 import ./world { World }
@@ -61,4 +62,18 @@ pub fn Simulation.merge_all(edit self) -> Text {
   summary = "Synced {@world.devices.size.with_noun("device", "devices")}. "
     + "Packets so far: {traffic.sent} sent, {traffic.lost} lost, {traffic.repeated} repeated."
   "{summary}\n{@show(@home(), "Merged save")}"
+}
+
+pub data Choice { story: Text, branch_count: Int }
+
+// The stories that have diverged in the save that `merge_all` showed.
+pub fn Simulation.open_choices(self) -> List<Choice> {
+  saved = @world.devices[@home()].saved
+  @game.keys()
+    .map(story => Choice { story, branch_count: rivals.of(saved.story(story)).size })
+    .filter(choice => choice.branch_count > 1)
+}
+
+pub fn Simulation.choose(edit self, story: Text, at: Int) {
+  @world.devices[@home()].choose(story, at) catch refusal { panic("{refusal.message}") }
 }

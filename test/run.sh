@@ -21,3 +21,6 @@ code=0
 "$PROGRAM" missing 2> err || code=$?
 test "$code" = 2
 grep -qF 'no such file or folder' err
+
+echo 2 | "$PROGRAM" script > out
+test "$(tail -n 1 out)" = '  war      ally=rebels reward=bow'
