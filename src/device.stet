@@ -124,6 +124,8 @@ pub fn Device.ask(edit self, name: Text) -> Question? {
   question
 }
 
+pub fn Device.last_question(self, name: Text) -> read Question? { @memory.questions.get(name) }
+
 // Answers the question that was last shown for a story, and saves.
 pub fn Device.choose(edit self, name: Text, at: Int) {
   claim if fails { identical(self, old self) }

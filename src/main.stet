@@ -1,18 +1,22 @@
-// savemerge SCRIPT [--seed N]
+// savemerge SCRIPT [--seed N] [--random N]
 import cli
 import io
 import system
-import ./script { Script }
+import ./script { Event, Script }
 import ./simulation { Choice, Simulation }
+import ./tally
 
 // Plays a script on simulated devices, syncs them, and prints the merged save. Where a story has
 // diverged, asks which branch to keep.
 data Options {
   script: cli.File,
-  seed: Int = 1,  // decides what the network does
+  seed: Int = 1,            // decides what the network does, and the random lines
+  random: tally.Count = 0,  // go on for N random lines after the script
 }
 
-Options is cli.Cli { script as "SCRIPT", seed as "--seed N" }
+Options is cli.Cli {
+  script as "SCRIPT", seed as "--seed N", random as "--random N"
+}
 
 // Returns the position of the branch to keep, or none if the player would rather not say yet.
 fn ask(choice: Choice) -> Int? {
@@ -41,16 +45,19 @@ fn settle(edit simulation: Simulation) {
   if has_chosen { Console.print(simulation.merge_all()) }
 }
 
-fn run(script: Script, seed: Int) {
-  var simulation = Simulation(script, seed)
-  for line in script.lines {
-    // A refusal can depend on what the network did, so it's an outcome and not a bad script.
-    output = simulation.perform(line.event) catch refusal {
-      Console.print("Line {line.number} was refused: {refusal.message}.")
-      continue
-    }
+// A refusal can depend on what the network did, so it's an outcome and not a bad script.
+fn perform(edit simulation: Simulation, event: Event, label: Str) {
+  output = simulation.perform(event) catch refusal { "{label} was refused: {refusal.message}." }
+  if output is some(text) { Console.print(text) }
+}
 
-    if output is some(text) { Console.print(text) }
+fn run(take script: Script, options: Options) {
+  var simulation = Simulation(script, options.seed)
+  for line in script.lines { perform(edit simulation, line.event, "Line {line.number}") }
+  for _ in 0..options.random {
+    line = simulation.improvise()
+    Console.print("> {line}")
+    perform(edit simulation, script.event_of(line), "That line")
   }
 
   settle(edit simulation)
@@ -66,6 +73,6 @@ fn main() -> u8 {
     return report_error("{place}{e.message}")
   }
 
-  run(parsed, options.seed) catch e { return report_error("{e}") }
+  run(parsed, options) catch e { return report_error("{e}") }
   0
 }

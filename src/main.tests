@@ -171,3 +171,67 @@ test "a damaged script is refused or runs to its end" (position: u16, new_byte: 
 
   expect simulation.merge_all().contains("Merged save:")
 }
+
+const whole_game = """
+  best points highest
+  collection badges
+  total minutes
+  story war ally=none reward=none
+  device console
+  device phone
+  device handheld
+
+  """
+
+fn made_up_lines(output: Str) -> List<Text> {
+  output.lines().filter(line => line.starts_with("> ")).map(line => "{line[2..]}")
+}
+
+// Returns the words of each play that its device saved before it next crashed.
+fn recorded(lines: [Text]) -> List<List<Text>> {
+  var kept = List<List<Text>>()
+  for at, line in lines {
+    words: List<Text> = line.words().map(word => "{word}")
+    next = lines[at..].first_where(later => {
+      ["save", "choose", "crash"].any(verb => later.starts_with("{words[0]} {verb}"))
+    })
+
+    if not (next is some(ending) and ending.ends_with("crash")) { kept.push(words) }
+  }
+
+  kept
+}
+
+test "after random play, nothing saved is lost, doubled or mixed" (seed: u32) with scenarios {
+  with_script(whole_game, () => {
+    output = printed(run_command("script --seed {seed} --random 300"))
+    plays = recorded(made_up_lines(output))
+    (_, some(merged)) = output.cut_text("Merged save:") else panic("it should be printed")
+    points = plays.filter(play => play[1] == "score").filter_map(play => play[3].to_int()).max()
+    expect merged.contains("points   {points.map(best => "{best}") else "-"}\n")
+    badges = Set.of(plays.filter(play => play[1] == "collect").map(play => play[3])).keys().sorted()
+    expect merged.contains("badges   {if badges.is_empty() { "-" } else { badges.join(", ") }}\n")
+    minutes = plays.filter(play => play[1] == "add").filter_map(play => play[3].to_int()).sum()
+    expect merged.contains(if minutes == 0 { "minutes  0\n" } else { "minutes  {minutes} (" })
+
+    // Random play gives a story's fields one value, so every scene that's printed has to match.
+    for line in output.lines() {
+      if line.cut_text("ally=") is (_, some(rest)) {
+        words = rest.words().list()
+        expect words[1] == "reward={words[0]}"
+      }
+    }
+
+    expect not output.contains("refused")
+  })
+}
+
+test "random lines can be replayed as a script" with scenarios {
+  with_script(whole_game, () => {
+    output = run_command("script --seed 3 --random 300").stdout
+    expect output.contains(": choose war") and output.contains(": crash")
+    scenarios.write_file("replay", whole_game + made_up_lines(output).join("\n"))
+    expect run_command("replay --seed 3").stdout.lines()
+      == output.lines().filter(line => not line.starts_with("> "))
+  })
+}

@@ -183,6 +183,12 @@ fn words_of(line: Str) -> List<Str> {
   words
 }
 
+// Reads a line that the program made up itself.
+pub fn Script.event_of(edit self, line: Str) -> Event {
+  event = @parse_line(words_of(line)) catch e { panic("{line}: {e.message}") }
+  event else panic("it isn't an event")
+}
+
 pub fn parse(text: Str) -> Script {
   var script = Script {}
   for at, line in text.trim_prefix("\u{feff}").lines() {

@@ -1,16 +1,25 @@
 // Carries out a script's events, and returns what's to be printed.
+import random
 import ./game { Game }
+import ./improvise
 import ./report
 import ./rivals
 import ./script { Action, Event, Script }
 import ./tally { DeviceName }
 import ./world { World }
 
-pub type Simulation { game: Game, world: World }
+pub type Simulation { game: Game, world: World, whims: random.Rng }
 
 pub fn Simulation.new(script: Script, seed: Int) -> Simulation {
-  Simulation { game: script.game, world: World(script.devices, seed) }
+  // The network draws its own numbers, so a made-up run can be replayed as a script.
+  Simulation {
+    game: script.game,
+    world: World(script.devices, seed),
+    whims: random.stream(seed, 1),
+  }
 }
+
+pub fn Simulation.improvise(edit self) -> Text { improvise.next_line(edit @whims, @game, @world) }
 
 // The branches that this lists are the ones that a later `choose` is about.
 fn Simulation.show(edit self, name: DeviceName, title: Str) -> Text {

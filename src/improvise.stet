@@ -1,0 +1,41 @@
+// Makes up the next line of a script, as a restless player with unreliable devices would.
+import random
+import ./device { Device }
+import ./game { Game, Plot }
+import ./rivals
+import ./world { World }
+
+fn story_action(edit rng: random.Rng, device: Device, name: Text, plot: Plot) -> Text {
+  if rivals.ask(device.saved.story(name)) is none {
+    // One value for all the fields makes it plain to see that they stay together.
+    value = "{device.name}-{rng.below(1000)}"
+    return "advance {name} {plot.fields.map(field => "{field}={value}").join(" ")}"
+  }
+
+  // The answer comes in a later line, so other branches have time to arrive.
+  question = device.last_question(name) else return "show"
+  "choose {name} {1 + rng.below(question.rivals.size)}"
+}
+
+fn play_action(edit rng: random.Rng, game: Game, device: Device) -> Text {
+  name = rng.choice(game.keys()) else return "save"
+  match game[name] {
+    :best(_) => "score {name} {rng.below(1000)}"
+    :collection => "collect {name} item-{rng.below(30)}"
+    :total => "add {name} {1 + rng.below(60)}"
+    :story(plot) => story_action(edit rng, device, name, plot)
+  }
+}
+
+pub fn next_line(edit rng: random.Rng, game: Game, world: World) -> Text {
+  device = world.devices.value_at(rng.below(world.devices.size))
+  action: Text = match rng.below(20) {
+    0..=3 => return "wait {1 + rng.below(3)}"
+    4 => "crash"
+    5 | 6 => if world.offline.has(device.name) { "online" } else { "offline" }
+    7..=10 => "save"
+    else => play_action(edit rng, game, device)
+  }
+
+  "{device.name}: {action}"
+}
