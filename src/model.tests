@@ -61,7 +61,7 @@ fn Model.endings(self, heard: Set<Int>) -> List<List<Text>> {
 }
 
 fn offered_routes(device: Device) -> List<Route> {
-  rivals.of(device.saved.story("war")).map(rival => rival.path)
+  rivals.of(device.saved.story("war")).map(rival => rival.path.value)
 }
 
 fn Model.check(self, player: Player) {
@@ -117,7 +117,7 @@ fn Model.ask(edit self, who: Int) {
   question = @players[who].device.ask("war")
   expect (question is not none) == (@endings(@players[who].heard).size > 1)
   live = @live(@players[who].heard)
-  @players[who].shown = question.map(asked => (asked.rivals.map(rival => rival.path), live))
+  @players[who].shown = question.map(asked => (asked.rivals.map(rival => rival.path.value), live))
 }
 
 fn Model.choose(edit self, who: Int, pick: Int) {

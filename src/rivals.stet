@@ -43,7 +43,7 @@ fn furthest(branches: [Branch], start: Branch) -> read Branch {
 
   var longest: read Branch = start
   for other in branches {
-    if other.path.size > longest.path.size and other.path[..start.path.size] == start.path {
+    if other.path.size > longest.path.size and other.path[..start.path.size] == start.path.value {
       longest = other
     }
   }
@@ -64,7 +64,8 @@ pub fn of(story: Story) -> List<Branch> {
     every j in 0..i { result[i].scene() != result[j].scene() }
   }
 
-  branches = story.branches.values().sorted_by(branch => (branch.path, branch.played_on))
+  branches =
+    story.branches.values().sorted_by(branch => (branch.path.value[..], branch.played_on[..]))
   var rivals = List<Branch>()
   for at, branch in branches {
     invariant every done in branches[..at] {
@@ -148,7 +149,7 @@ pub fn advance(edit story: Story, device: DeviceName, opening: Scene, step: Step
 
   var path: List<Scene> = match of(story) {
     [] => [opening]
-    [only] => only.path
+    [only] => only.path.value
     else => fail Diverged {}
   }
 
@@ -158,5 +159,9 @@ pub fn advance(edit story: Story, device: DeviceName, opening: Scene, step: Step
   // A step that changes nothing mustn't make a rival for real progress on another device.
   if next == scene { return }
   path.push(next)
-  story.write(device, Branch { path, played_on: device }, Set.of(story.branches.keys()))
+  story.write(
+    device,
+    Branch { path: Frozen.of(path), played_on: device },
+    Set.of(story.branches.keys()),
+  )
 }

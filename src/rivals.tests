@@ -1,6 +1,6 @@
 // A branch of a story that has one field, as in "gate cave".
 fn branch_of(places: Str, device: Str) -> Branch {
-  Branch { path: places.words().map(place => [place]), played_on: device }
+  Branch { path: Frozen.of(places.words().map(place => [place])), played_on: device }
 }
 
 // Each path is played on a device of its own.
@@ -55,8 +55,9 @@ test "a step keeps the fields that it doesn't name" {
   var story = Story()
   advance(edit story, "phone", ["1", "none"], Map.of_pairs([(1, "bow")]))
   advance(edit story, "console", ["1", "none"], Map.of_pairs([(0, "2")]))
-  expect story.branches.values()
-    == [Branch { path: [["1", "none"], ["1", "bow"], ["2", "bow"]], played_on: "console" }]
+  expect story.branches.values() == [
+    Branch { path: Frozen.of([["1", "none"], ["1", "bow"], ["2", "bow"]]), played_on: "console" },
+  ]
 }
 
 test "a step that changes nothing makes no branch" {

@@ -7,7 +7,7 @@ fn played(device: Str, score: Int, badge: Str, minutes: Count, scene: List<Text>
   save.scores.record(points, score)
   save.items.add(Item { collection: "badges", name: badge })
   save.totals.get_or_insert("minutes", Tally()).raise(device, minutes)
-  branch = story.Branch { path: [scene], played_on: device }
+  branch = story.Branch { path: Frozen.of([scene]), played_on: device }
   save.stories.get_or_insert("war", Story()).write(device, branch, Set())
   save
 }

@@ -5,8 +5,9 @@ import ./tally { DeviceName, Tally }
 // A value for each of the story's fields, in the order that they were declared.
 pub type Scene = List<Text>
 
-// The path has every scene that the player went through, from the opening on.
-pub data Branch { path: List<Scene>, played_on: DeviceName } where not path.is_empty()
+// The path has every scene that the player went through, from the opening on. It's shared, since
+// branches are copied at every step and every sync.
+pub data Branch { path: Frozen<List<Scene>>, played_on: DeviceName } where not path.is_empty()
 
 pub fn Branch.scene(self) -> read Scene { @path[@path.size - 1] }
 

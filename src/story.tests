@@ -1,6 +1,6 @@
 // A branch of a story that has one field, as in "gate cave".
 fn branch_of(places: Str, device: Str = "phone") -> Branch {
-  Branch { path: places.words().map(place => [place]), played_on: device }
+  Branch { path: Frozen.of(places.words().map(place => [place])), played_on: device }
 }
 
 fn merged(a: Story, b: Story) -> Story {
