@@ -129,6 +129,7 @@ pub fn Device.last_question(self, name: Text) -> read Question? { @memory.questi
 // Answers the question that was last shown for a story, and saves.
 pub fn Device.choose(edit self, name: Text, at: Int) {
   claim if fails { identical(self, old self) }
+  claim if succeeds { keeps_progress(@saved, (old @memory).unsaved) }
 
   // A branch that wasn't shown stays, unless the player's own unsaved steps carried on from it.
   claim every stamp, branch in (old @saved).story(name).branches {
