@@ -235,3 +235,34 @@ test "random lines can be replayed as a script" with scenarios {
       == output.lines().filter(line => not line.starts_with("> "))
   })
 }
+
+test "a network line sets the conditions, and wait runs them" with scenarios {
+  text = """
+    total minutes
+    total coins
+    device console
+    device phone
+    network loss=0 delay=0 repeat=0
+    console: add minutes 5
+    console: add coins 0
+    console: save
+    wait 1
+    phone: show
+    """
+  save = "  minutes  5 (console 5)\n  coins    0\n"
+  with_script(text, () => {
+    expect run_command("script").stdout
+      == "phone:\n{save}"
+        + "Synced 2 devices. Packets so far: 8 sent, 0 lost, 0 repeated.\nMerged save:\n{save}"
+  })
+}
+
+test "a game needs a device, but no fields" with scenarios {
+  with_script("", () => {
+    expect run_command("script")
+      == CommandResult { exit_code: 2, stderr: "savemerge: no device is declared\n" }
+    scenarios.write_file("script", "device phone")
+    expect printed(run_command("script --random 50")).ends_with("\nMerged save:")
+    expect run_command("script --random -1").exit_code == 2
+  })
+}
