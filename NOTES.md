@@ -13,3 +13,13 @@
 5. Choosing a branch never discards one that I wasn't shown, and never leaves me with no branch.
 6. I'm asked to choose only where my story has truly diverged.
 7. Once my devices have synced, they all hold the same save, whatever crashed and whatever the network did.
+
+## Other rules
+- A total only grows, and each device may add up to 2^63 - 1 to it. More is refused.
+- A session that has unsaved steps in a story stays on its branch, even if a rival arrives meanwhile.
+- Two devices that choose differently before they sync are asked again. If they choose alike, they aren't.
+- If a rejected branch was played further on a device that hadn't heard of the choice, the player is asked again.
+- A crash forgets the question, so it has to be shown again before it's answered.
+- A refused line is reported and changes nothing. The script goes on, and the exit code is still 0.
+- A mistake in a script is reported before any of it runs.
+- The closing questions are answered on the first device declared. An answer that isn't a listed number is asked for again, and the end of input keeps all the branches.
