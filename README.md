@@ -75,7 +75,9 @@ These hold for each device, whatever it's sent:
 - That the devices together count each saved minute exactly once, never end up with no branch, and
   agree after a sync. Random runs with crashes and with lost, late and repeated packets are compared
   with a model that keeps one diary of all that was saved.
-- That a score or an item that's played reaches the save.
+- That a score, an item or a step that's played reaches the save, and that two different branches never
+  get the same stamp, which is how a merge tells them apart.
+- That the question which a choice answers is the one that was last printed.
 - Reading scripts, the simulated network, what's printed, and the prompt.
 
 A simulated disk write happens whole or not at all, and packets are never corrupted or forged. Each
