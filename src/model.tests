@@ -8,16 +8,22 @@ import ./scores
 
 type Route = List<List<Text>>
 
-type Entry = score(Int) | badge(Text) | minutes(Int) | branch(Route, replaces: Set<Int>)
+type Entry =
+  | score(field: Text, Int)
+  | item(Item)
+  | amount(total: Text, Int)
+  | branch(story: Text, Route, replaces: Set<Int>)
 
-// The sets hold positions in the diary. `session` is what the device knew as it began on the story.
+// `known` is what the device had heard of as it began on the story.
+data Session { known: Set<Int>, route: Route }
+
+// The sets hold positions in the diary, and the maps are by story.
 data Player {
   device: Device,
   heard: Set<Int> = Set(),
   unsaved: Set<Int> = Set(),
-  session: Set<Int>? = none,
-  route: Route = [],
-  shown: (List<Route>, Set<Int>)? = none,
+  sessions: Map<Text, Session> = Map(),
+  shown: Map<Text, (List<Route>, Set<Int>)> = Map(),
 }
 
 data Model {
@@ -27,22 +33,28 @@ data Model {
 }
 
 const names: List<Text> = ["console", "phone", "handheld"]
-const points = scores.Field { name: "points", goal: :highest }
-const lap = scores.Field { name: "lap", goal: :lowest }
 const opening: List<Text> = ["0", "0"]
 
-fn Model.live(self, heard: Set<Int>) -> Set<Int> {
-  heard.filter(at => {
-    @diary[at] is :branch(_, _)
-      and not heard.any(other => @diary[other] is :branch(_, replaces) and replaces.has(at))
-  })
+// There are two fields of each kind, so that it shows if one disturbs the other.
+const fields: List<Text> = ["main", "side"]
+
+fn Model.live(self, story: Text, heard: Set<Int>) -> Set<Int> {
+  var written = Set<Int>(), replaced = Set<Int>()
+  for at in heard {
+    if @diary[at] is :branch(name, _, replaces) and name == story {
+      written.add(at)
+      replaced.add_all(replaces)
+    }
+  }
+
+  written.difference(replaced)
 }
 
 // The routes that nobody has gone further along.
-fn Model.leading(self, heard: Set<Int>) -> List<Route> {
+fn Model.leading(self, story: Text, heard: Set<Int>) -> List<Route> {
   var routes = List<Route>()
-  for at in @live(heard) {
-    if @diary[at] is :branch(route, _) { routes.push(route) }
+  for at in @live(story, heard) {
+    if @diary[at] is :branch(_, route, _) { routes.push(route) }
   }
 
   routes.filter(route => {
@@ -54,28 +66,35 @@ fn endings(routes: [Route]) -> List<List<Text>> {
   routes.map(route => route[route.size - 1]).sorted()
 }
 
-fn Model.endings(self, heard: Set<Int>) -> List<List<Text>> {
-  var different = endings(@leading(heard))
+fn Model.endings(self, story: Text, heard: Set<Int>) -> List<List<Text>> {
+  var different = endings(@leading(story, heard))
   different.dedup()
   different
 }
 
-fn offered_routes(device: Device) -> List<Route> {
-  rivals.of(device.saved.story("war")).map(rival => rival.path.value)
+fn offered_routes(device: Device, story: Text) -> List<Route> {
+  rivals.of(device.saved.story(story)).map(rival => rival.path.value)
 }
 
 fn Model.check(self, player: Player) {
   saved = player.device.saved
-  entries = player.heard.map(at => @diary[at])
-  played = entries.filter_map(entry => if entry is :score(score) { score } else { none })
-  expect saved.scores.get(points) == played.max() and saved.scores.get(lap) == played.min()
-  badges = entries.filter_map(entry => if entry is :badge(name) { name } else { none })
-  expect saved.items == Set.of(badges.map(name => Item { collection: "badges", name }))
-  expect saved.sum("minutes") == entries.sum(entry => if entry is :minutes(n) { n } else { 0 })
+  items = player.heard.filter_map(at => if @diary[at] is :item(item) { item } else { none })
+  expect saved.items == Set.of(items)
+  for name in fields {
+    var played = List<Int>(), sum = 0
+    for at in player.heard {
+      if @diary[at] is :score(field, score) and field == name { played.push(score) }
+      if @diary[at] is :amount(total, amount) and total == name { sum += amount }
+    }
 
-  routes = offered_routes(player.device)
-  expect endings(routes) == @endings(player.heard)
-  expect routes.all(route => @leading(player.heard).has(route))
+    expect saved.scores.get(scores.Field { name, goal: :highest }) == played.max()
+    expect saved.scores.get(scores.Field { name, goal: :lowest }) == played.min()
+    expect saved.sum(name) == sum
+
+    routes = offered_routes(player.device, name)
+    expect endings(routes) == @endings(name, player.heard)
+    expect routes.all(route => @leading(name, player.heard).has(route))
+  }
 }
 
 fn Model.note(edit self, who: Int, entry: Entry) {
@@ -87,47 +106,55 @@ fn Model.end_session(edit self, who: Int, is_saved: Bool) {
   edit player = @players[who]
   if is_saved { player.heard.add_all(player.unsaved) }
   player.unsaved.clear()
-  player.session = none
+  player.sessions.clear()
 }
 
-fn Model.advance(edit self, who: Int, field: Int, value: Text) {
-  play = device.Play.advance("war", opening, Map.of_pairs([(field, value)]))
-  if @players[who].session is none {
-    if @endings(@players[who].heard).size > 1 {
+fn Model.advance(edit self, who: Int, story: Text, field: Int, value: Text) {
+  play = device.Play.advance(story, opening, Map.of_pairs([(field, value)]))
+  if not @players[who].sessions.has(story) {
+    if @endings(story, @players[who].heard).size > 1 {
       expect @players[who].device.play(play) fails Refusal.diverged
       return
     }
 
     // Where several routes end alike, the model lets the device pick one. `check` has vetted it.
-    @players[who].route = offered_routes(@players[who].device).first() else [opening]
-    @players[who].session = @players[who].heard
+    route = offered_routes(@players[who].device, story).first() else [opening]
+    @players[who].sessions[story] = Session { known: @players[who].heard, route }
   }
 
   edit player = @players[who]
   player.device.play(play)
-  var scene = player.route[player.route.size - 1]
+  edit session = player.sessions[story]
+  var scene = session.route[session.route.size - 1]
   if scene[field] == value { return }
   scene[field] = value
-  player.route.push(scene)
-  known = (player.session else panic("it has begun")).union(player.unsaved)
-  @note(who, :branch(@players[who].route, @live(known)))
+  session.route.push(scene)
+  route = copy session.route
+  known = session.known.union(player.unsaved)
+  @note(who, :branch(story, route, @live(story, known)))
 }
 
-fn Model.ask(edit self, who: Int) {
-  question = @players[who].device.ask("war")
-  expect (question is not none) == (@endings(@players[who].heard).size > 1)
-  live = @live(@players[who].heard)
-  @players[who].shown = question.map(asked => (asked.rivals.map(rival => rival.path.value), live))
+fn Model.ask(edit self, who: Int, story: Text) {
+  question = @players[who].device.ask(story)
+  expect (question is not none) == (@endings(story, @players[who].heard).size > 1)
+  live = @live(story, @players[who].heard)
+  if question is some(asked) {
+    routes = asked.rivals.map(rival => rival.path.value)
+    expect routes == offered_routes(@players[who].device, story)
+    @players[who].shown[story] = (routes, live)
+  } else {
+    @players[who].shown.swap_remove(story)
+  }
 }
 
-fn Model.choose(edit self, who: Int, pick: Int) {
-  (routes, shown) = @players[who].shown.take() else {
-    expect @players[who].device.choose("war", 0) fails Refusal.not_asked
+fn Model.choose(edit self, who: Int, story: Text, pick: Int) {
+  (routes, shown) = @players[who].shown.swap_remove(story) else {
+    expect @players[who].device.choose(story, 0) fails Refusal.not_asked
     return
   }
 
-  @players[who].device.choose("war", pick % routes.size)
-  @note(who, :branch(routes[pick % routes.size], shown))
+  @players[who].device.choose(story, pick % routes.size)
+  @note(who, :branch(story, routes[pick % routes.size], shown))
   @end_session(who, true)
 }
 
@@ -148,31 +175,37 @@ fn Model.offer(edit self, who: Int) {
 fn Model.act(edit self, edit rng: random.Rng) {
   who = rng.below(names.size)
   number = rng.below(100)
+  name = fields[rng.below(fields.size)]
   match rng.below(20) {
     0 => {
-      for field in [points, lap] { @players[who].device.play(:score(field, number - 50)) }
-      @note(who, :score(number - 50))
+      for goal in scores.Goal.all {
+        @players[who].device.play(:score(scores.Field { name, goal }, number - 50))
+      }
+
+      @note(who, :score(name, number - 50))
     }
     1 => {
-      @players[who].device.play(:collect(Item { collection: "badges", name: "{number % 9}" }))
-      @note(who, :badge("{number % 9}"))
+      item = Item { collection: name, name: "{number % 9}" }
+      @players[who].device.play(:collect(item))
+      @note(who, :item(item))
     }
     2 | 3 => {
-      @players[who].device.play(:add("minutes", number % 4))
-      @note(who, :minutes(number % 4))
+      @players[who].device.play(:add(name, number % 4))
+      @note(who, :amount(name, number % 4))
     }
-    4..=6 => @advance(who, number % 2, "{rng.below(3)}")  // So few values that branches often meet.
+    // There are so few values that branches often meet.
+    4..=6 => @advance(who, name, number % 2, "{rng.below(3)}")
     7..=9 => {
       @players[who].device.save()
       @end_session(who, true)
     }
     10 => {
       @players[who].device.crash()
-      @players[who].shown = none
+      @players[who].shown.clear()
       @end_session(who, false)
     }
-    11 => @ask(who)
-    12 | 13 => @choose(who, number)
+    11 => @ask(who, name)
+    12 | 13 => @choose(who, name, number)
     14 | 15 => @offer(who)
     16 => if not @in_flight.is_empty() { @deliver(rng.below(@in_flight.size)) }
     else => if not @in_flight.is_empty() { @deliver(max(@in_flight.size - 1 - number % 4, 0)) }
@@ -184,7 +217,7 @@ test "devices that play at once hold exactly what they've heard of, and end up w
 ) {
   var rng = random.new(seed)
   var model = Model { players: names.map(name => Player { device: Device(name) }) }
-  for _ in 0..200 {
+  for _ in 0..200 * fields.size {
     model.act(edit rng)
     for player in model.players { model.check(player) }
   }
