@@ -63,14 +63,47 @@ pub fn Story.merge(edit self, other: Story) {
   @seen.merge(other.seen)
 }
 
+// Whether `stamp` is the last write by `device` that this copy knows of.
+pub spec fn Story.is_last_by(self, device: DeviceName, stamp: Stamp) -> Bool {
+  stamp.device == device and stamp.number == @seen.share(device)
+}
+
+// `later` knows of every write that `earlier` does, and nothing that was replaced has come back.
+pub spec fn keeps_history(later: Story, earlier: Story) -> Bool {
+  every stamp: Stamp {
+    (if earlier.has_seen(stamp) { later.has_seen(stamp) })
+      and if earlier.has_replaced(stamp) { later.has_replaced(stamp) }
+  }
+}
+
+// No stamp is on one branch in `a`, and on a different one in `b`.
+pub spec fn stamps_agree(a: Story, b: Story) -> Bool {
+  every stamp: Stamp {
+    if a.branches.has(stamp) and b.branches.has(stamp) {
+      a.branches.get(stamp) == b.branches.get(stamp)
+    }
+  }
+}
+
+// What `device` may do to a story by itself. Above all, it never counts another device's write as
+// seen, or a later merge would discard a branch that nobody was shown.
+pub spec fn is_own_change(after: Story, before: Story, device: DeviceName) -> Bool {
+  keeps_history(after, before) and stamps_agree(after, before) and every stamp: Stamp {
+    if stamp.device != device { after.has_seen(stamp) == before.has_seen(stamp) }
+  }
+}
+
 // Puts `branch` in the place of the `replaced` ones, under a stamp that nobody has seen.
 pub fn Story.write(edit self, device: DeviceName, take branch: Branch, replaced: Set<Stamp>) {
+  claim is_own_change(self, old self, device)
   claim any stamp, written in @branches { not (old self).has_seen(stamp) and written == old branch }
   claim every stamp, kept in old @branches {
     @branches.get(stamp) == if replaced.has(stamp) { none } else { kept }
   }
 
-  claim every stamp, written in @branches { (old @branches).has(stamp) or written == old branch }
+  claim every stamp, written in @branches {
+    (old @branches).has(stamp) or (@is_last_by(device, stamp) and written == old branch)
+  }
 
   number = @seen.share(device) + 1
   @seen.raise(device, number)

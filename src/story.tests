@@ -33,6 +33,13 @@ test "branches that were written apart are both kept" {
   expect endings(merged(cave, tower)) == "cave tower"
 }
 
+test "writing often doesn't hide a branch that another device wrote meanwhile" {
+  start = rewritten(Story {}, "console", "gate")
+  var busy = copy start
+  for place in ["cave", "lair", "hoard"] { busy = rewritten(busy, "phone", place) }
+  expect endings(merged(busy, rewritten(start, "console", "gate tower"))) == "hoard tower"
+}
+
 type Copy3 = Int where 0 <= it <= 2
 type Move = write(Copy3) | pull(into: Copy3, from: Copy3)
 
