@@ -11,13 +11,20 @@ pub data Branch { path: Frozen<List<Scene>>, played_on: DeviceName } where not p
 
 pub fn Branch.scene(self) -> read Scene { @path[@path.size - 1] }
 
-// Identifies one write of a branch. Each device numbers its own writes from 1.
+// Identifies one write of a branch. Its number is above that of every write that its device had
+// seen, by any device.
 pub data Stamp { device: DeviceName, number: Int } where number >= 1
 
 // `seen` counts the writes of each device that this copy knows of. A write that it has seen, and no
 // longer has a branch for, was replaced, and a merge mustn't bring it back.
 pub type Story { pub readonly branches: Map<Stamp, Branch> = Map(), seen: Tally = Tally() }
   claim every stamp, _ in @branches { stamp.number <= @seen.share(stamp.device) }
+  // A write is only replaced by one with a higher number, so the highest is always still there.
+  claim every stamp: Stamp {
+    if stamp.number == @seen.share(stamp.device) and stamp.number == @seen.largest() {
+      @branches.has(stamp)
+    }
+  }
 
 pub fn Story.new() -> Story { Story {} }
 
@@ -25,6 +32,21 @@ pub fn Story.has_seen(self, stamp: Stamp) -> Bool { stamp.number <= @seen.share(
 
 pub fn Story.has_replaced(self, stamp: Stamp) -> Bool {
   @has_seen(stamp) and not @branches.has(stamp)
+}
+
+pub spec fn Story.has_begun(self) -> Bool {
+  any stamp: Stamp { @has_seen(stamp) }
+}
+
+// However it was written, chosen and merged, a story that has begun has a branch.
+pub proof fn always_has_a_branch(story: Story) {
+  claim story.has_begun() == not story.branches.is_empty()
+
+  prove every device, number in story.seen.shares {
+    if number >= 1 and number == story.seen.largest() {
+      story.branches.has(Stamp { device, number })
+    }
+  }
 }
 
 // `merged` has each branch of `a` and `b`, whole, unless the other side has replaced it. It has no
@@ -105,7 +127,7 @@ pub fn Story.write(edit self, device: DeviceName, take branch: Branch, replaced:
     (old @branches).has(stamp) or (@is_last_by(device, stamp) and written == old branch)
   }
 
-  number = @seen.share(device) + 1
+  number = @seen.largest() + 1
   @seen.raise(device, number)
   @branches.retain((stamp, _) => not replaced.has(stamp))
   @branches[Stamp { device, number }] = branch

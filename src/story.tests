@@ -40,6 +40,14 @@ test "writing often doesn't hide a branch that another device wrote meanwhile" {
   expect endings(merged(busy, rewritten(start, "console", "gate tower"))) == "hoard tower"
 }
 
+// With a count of each device's own writes for a number, each side here had replaced the other's
+// only branch, and the merge had none.
+test "a merge leaves a branch, even if devices have lost their disks and started again" {
+  before = rewritten(rewritten(Story {}, "phone", "gate cave"), "console", "gate cave lair")
+  after = rewritten(rewritten(Story {}, "console", "gate tower"), "phone", "gate tower roof")
+  expect endings(merged(before, after)) == "lair roof"
+}
+
 type Copy3 = Int where 0 <= it <= 2
 type Move = write(Copy3) | pull(into: Copy3, from: Copy3)
 

@@ -19,6 +19,15 @@ pub fn Tally.sum(self) -> i128 {
   sum
 }
 
+pub fn Tally.largest(self) -> Count {
+  claim every device: DeviceName { @share(device) <= result }
+  claim result == 0 or any device, _ in @shares { @share(device) == result }
+
+  var largest: Count = 0
+  for _, share in @shares { largest = max(largest, share) }
+  largest
+}
+
 pub fn Tally.raise(edit self, device: DeviceName, share: Count) {
   claim @share(device) == max((old self).share(device), share)
   claim every other: DeviceName { other == device or @share(other) == (old self).share(other) }
