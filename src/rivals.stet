@@ -3,7 +3,7 @@
 //
 // Those are folded together here, when the story is read, and not in the merge. If a merge dropped
 // them, two opposite choices could between them drop every branch.
-import ./story { Branch, Scene, Stamp, Story }
+import ./story { Branch, Scene, Stamp, Story, is_own_change }
 import ./tally { DeviceName }
 
 // `later` went through all of `earlier`'s scenes, in the same order, from the opening on.
@@ -72,6 +72,9 @@ pub fn of(story: Story) -> List<Branch> {
       any rival in rivals { stands_for(story, rival, done) }
     }
 
+    invariant every rival in rivals { story.branches.values().has(rival) }
+    invariant every rival in rivals { not is_overtaken(story, rival) }
+
     leader = furthest(branches, branch)
     if not rivals.any(rival => rival.scene() == leader.scene()) { rivals.push(leader) }
   }
@@ -133,25 +136,51 @@ spec fn is_step(before: Scene, step: Step, after: Scene) -> Bool {
     and every at in 0..before.size { after[at] == (step.get(at) else before[at]) }
 }
 
-pub data Diverged {}
+// `branch` is all of `path`, and then the scene that `step` leads to.
+spec fn extends(branch: Branch, path: [Scene], step: Step) -> Bool {
+  path.size >= 1
+    and branch.path.size == path.size + 1
+    and branch.path[..path.size] == path
+    and is_step(path[path.size - 1], step, branch.scene())
+}
 
-// Plays one step on from the story's only ending, or from `opening` if it hasn't begun.
-pub fn advance(edit story: Story, device: DeviceName, opening: Scene, step: Step) {
-  claim fails == has_diverged(old story)
-  claim if fails { identical(story, old story) }
-
-  // The fields that the step leaves alone all come from one branch.
-  claim every stamp, branch in story.branches {
-    (old story).branches.has(stamp)
-      or ((old story).branches.is_empty() and is_step(opening, step, branch.scene()))
-      or any _, base in (old story).branches { is_step(base.scene(), step, branch.scene()) }
+// One new branch, which extends `path`, has replaced all the others, unless the step changes
+// nothing.
+spec fn is_played_on(
+  after: Story,
+  before: Story,
+  device: DeviceName,
+  path: [Scene],
+  step: Step,
+) -> Bool {
+  scene = path.last() else return false
+  if is_step(scene, step, scene) { return identical(after, before) }
+  not after.branches.is_empty() and every stamp, branch in after.branches {
+    after.is_last_by(device, stamp)
+      and not before.has_seen(stamp)
+      and branch.played_on == device
+      and extends(branch, path, step)
   }
+}
 
-  var path: List<Scene> = match of(story) {
-    [] => [opening]
-    [only] => only.path.value
-    else => fail Diverged {}
+// The step was played from a branch that nobody had gone beyond, or from the opening.
+pub spec fn is_advance(
+  after: Story,
+  before: Story,
+  device: DeviceName,
+  opening: Scene,
+  step: Step,
+) -> Bool {
+  if before.branches.is_empty() { return is_played_on(after, before, device, [opening], step) }
+  any _, base in before.branches {
+    not is_overtaken(before, base) and is_played_on(after, before, device, base.path.value, step)
   }
+}
+
+fn play_on(edit story: Story, device: DeviceName, take path: List<Scene>, step: Step) {
+  require not path.is_empty()
+  claim is_played_on(story, old story, device, old path, step)
+  claim is_own_change(story, old story, device)
 
   scene = path[path.size - 1]
   next = List.filled_by(scene.size, at => step.get(at) else scene[at])
@@ -164,4 +193,43 @@ pub fn advance(edit story: Story, device: DeviceName, opening: Scene, step: Step
     Branch { path: Frozen.of(path), played_on: device },
     Set.of(story.branches.keys()),
   )
+}
+
+pub data Diverged {}
+
+// Plays one step on from the story's only ending, or from `opening` if it hasn't begun.
+pub fn advance(edit story: Story, device: DeviceName, opening: Scene, step: Step) {
+  claim fails == has_diverged(old story)
+  claim if fails { identical(story, old story) }
+  claim if succeeds { is_advance(story, old story, device, opening, step) }
+  claim is_own_change(story, old story, device)
+
+  // The fields that the step leaves alone all come from one branch.
+  claim every stamp, branch in story.branches {
+    (old story).branches.has(stamp)
+      or ((old story).branches.is_empty() and is_step(opening, step, branch.scene()))
+      or any _, base in (old story).branches { is_step(base.scene(), step, branch.scene()) }
+  }
+
+  match of(story) {
+    [] => play_on(edit story, device, [opening], step)
+    [only] => {
+      play_on(edit story, device, only.path.value, step)
+      proof advanced_from(story, old story, device, opening, step, only)
+    }
+    else => fail Diverged {}
+  }
+}
+
+proof fn advanced_from(
+  after: Story,
+  before: Story,
+  device: DeviceName,
+  opening: Scene,
+  step: Step,
+  base: Branch,
+) {
+  require before.branches.values().has(base) and not is_overtaken(before, base)
+  require is_played_on(after, before, device, base.path.value, step)
+  claim is_advance(after, before, device, opening, step)
 }

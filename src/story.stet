@@ -9,7 +9,11 @@ pub type Scene = List<Text>
 // branches are copied at every step and every sync.
 pub data Branch { path: Frozen<List<Scene>>, played_on: DeviceName } where not path.is_empty()
 
-pub fn Branch.scene(self) -> read Scene { @path[@path.size - 1] }
+pub fn Branch.scene(self) -> read Scene {
+  claim @path.last() == result
+
+  @path[@path.size - 1]
+}
 
 // Identifies one write of a branch. Its number is above that of every write that its device had
 // seen, by any device.
