@@ -8,7 +8,7 @@
 import ./rivals { Question }
 import ./save { Item, Save, keeps_progress }
 import ./scores
-import ./story { Scene }
+import ./story { Scene, Stamp, Story }
 import ./tally { Count, DeviceName, Tally }
 
 pub type Play =
@@ -45,11 +45,21 @@ pub type Device {
   revision: Revision = 0,
   memory: Memory,
 }
-  // Whatever happens to a device, it keeps its best scores, its items and what it has counted.
+  // Whatever happens to a device, it keeps its best scores, its items and what it has counted. A
+  // branch that was replaced never comes back, and one that's kept never changes.
   claim every method { keeps_progress(@saved, old @saved) }
+  claim every method { save.stamps_agree(@saved, old @saved) }
   // A device only adds to its own share of a total.
   claim every _, counted in @memory.unsaved.totals {
     every other: DeviceName { other == @name or counted.share(other) == 0 }
+  }
+  // A session only knows of another device's write from the disk.
+  claim every name: Text {
+    every stamp: Stamp {
+      if stamp.device != @name and @memory.unsaved.story(name).has_seen(stamp) {
+        @saved.story(name).has_seen(stamp)
+      }
+    }
   }
 
 pub fn Device.new(name: Str) -> Device { Device { name, saved: Save {}, memory: Memory {} } }
@@ -86,6 +96,7 @@ pub fn Device.play(edit self, play: Play) {
 
 pub fn Device.save(edit self) {
   claim save.is_merge(@saved, old @saved, old @memory.unsaved)
+  claim save.is_own_change(@saved, old @saved, @name)
   claim every total: Text {
     every device: DeviceName {
       @saved.share(total, device)
@@ -126,10 +137,43 @@ pub fn Device.ask(edit self, name: Text) -> Question? {
 
 pub fn Device.last_question(self, name: Text) -> read Question? { @memory.questions.get(name) }
 
+// The chosen branch is in `after`. Any other was there before, and wasn't shown.
+spec fn is_answered(after: Story, before: Device, name: Text, asked: Question, at: Int) -> Bool {
+  chosen = asked.rivals.get(at) else return false
+  after.branches.values().has(chosen) and every stamp, branch in after.branches {
+    was_there = before.saved.story(name).branches.get(stamp) == branch
+      or before.memory.unsaved.story(name).branches.get(stamp) == branch
+    branch == chosen or (was_there and not asked.shown.has(stamp))
+  }
+}
+
 // Answers the question that was last shown for a story, and saves.
 pub fn Device.choose(edit self, name: Text, at: Int) {
+  claim match (old @memory).questions.get(name) {
+    none => fails Refusal.not_asked
+    some(asked) => if 0 <= at < asked.rivals.size {
+      succeeds and is_answered(@saved.story(name), old self, name, asked, at)
+    } else {
+      fails Refusal.no_such_branch
+    }
+  }
+
   claim if fails { identical(self, old self) }
   claim if succeeds { keeps_progress(@saved, (old @memory).unsaved) }
+  claim save.is_own_change(@saved, old @saved, @name)
+
+  // Every other field is saved just as `save` would have it, and other questions stay open.
+  claim if succeeds {
+    save.is_merge_but_for(name, @saved, old @saved, (old @memory).unsaved)
+  }
+
+  claim if succeeds {
+    identical(@memory.unsaved, Save {}) and not @memory.questions.has(name)
+  }
+
+  claim every other: Text {
+    other == name or identical(@memory.questions.get(other), (old @memory).questions.get(other))
+  }
 
   // A branch that wasn't shown stays, unless the player's own unsaved steps carried on from it.
   claim every stamp, branch in (old @saved).story(name).branches {

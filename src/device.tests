@@ -86,6 +86,21 @@ test "a choice keeps steps that were unsaved, and so weren't shown" {
   expect endings(phone) == "lair tower"
 }
 
+fn court(partner: Str) -> Play {
+  :advance("romance", ["nobody"], Map.of_pairs([(0, partner)]))
+}
+
+test "a choice in one story leaves another's branches, and its question" {
+  var phone = after("phone", [go_to("cave"), court("ash")])
+  phone.hear_from(after("console", [go_to("tower"), court("mira")]))
+  romance = phone.saved.story("romance")
+  question = phone.ask("romance")
+  _ = phone.ask("quest")
+  phone.choose("quest", 1)
+  expect endings(phone) == "tower" and phone.saved.story("romance") == romance
+  expect question is not none and phone.last_question("romance") == question
+}
+
 test "a save is offered until it's confirmed, and again after a crash" {
   var phone = after("phone", [minutes(10)]), console = Device("console")
   expect console.offers(["phone", "console"]).is_empty()

@@ -107,6 +107,11 @@ pub fn ask(story: Story) -> Question? {
     every rival in question.rivals { story.branches.values().has(rival) }
   }
 
+  // It lists the rivals just as they're printed, and an answer settles all that's here now.
+  claim if result is some(question) {
+    question.rivals == of(story) and every stamp, _ in story.branches { question.shown.has(stamp) }
+  }
+
   rivals = of(story)
   if rivals.size < 2 { return none }
   Question { rivals, shown: Set.of(story.branches.keys()) }
@@ -116,6 +121,7 @@ pub fn ask(story: Story) -> Question? {
 // another device. The player is then asked once more.
 pub fn choose(edit story: Story, device: DeviceName, question: Question, at: Size) {
   require at < question.rivals.size
+  claim is_own_change(story, old story, device)
   claim story.branches.values().has(question.rivals[at])
   claim every stamp, branch in (old story).branches {
     story.branches.get(stamp) == if question.shown.has(stamp) { none } else { branch }

@@ -23,19 +23,38 @@ pub fn Save.sum(self, total: Text) -> i128 {
 
 pub fn Save.story(self, name: Text) -> Story { @stories.get(name) else Story() }
 
-// No best score is worse in `later`, no item is missing, and no device's share has shrunk.
+// No best score is worse in `later`, no item is missing, no device's share has shrunk, and no story
+// has gone back in time.
 pub spec fn keeps_progress(later: Save, earlier: Save) -> Bool {
   (every field: scores.Field {
     scores.is_no_worse(field.goal, later.scores.get(field), earlier.scores.get(field))
   })
     and (every item in earlier.items { later.items.has(item) })
-    and every total: Text {
+    and (every total: Text {
       every device: DeviceName { later.share(total, device) >= earlier.share(total, device) }
+    })
+    and every name: Text { story.keeps_history(later.story(name), earlier.story(name)) }
+}
+
+pub spec fn stamps_agree(a: Save, b: Save) -> Bool {
+  every name: Text { story.stamps_agree(a.story(name), b.story(name)) }
+}
+
+// What `device` may do to a save by itself. Only a sync brings other devices' counts and writes.
+pub spec fn is_own_change(after: Save, before: Save, device: DeviceName) -> Bool {
+  keeps_progress(after, before)
+    and (every total: Text {
+      every other: DeviceName {
+        other == device or after.share(total, other) == before.share(total, other)
+      }
+    })
+    and every name: Text {
+      story.is_own_change(after.story(name), before.story(name), device)
     }
 }
 
-// Each field of `merged` is the merge of that field in `a` and `b`.
-pub spec fn is_merge(merged: Save, a: Save, b: Save) -> Bool {
+// Each best score, collection and total of `merged` is the merge of that field in `a` and `b`.
+spec fn is_combined(merged: Save, a: Save, b: Save) -> Bool {
   scores.is_merge(merged.scores, a.scores, b.scores)
     and (every item: Item {
       merged.items.has(item) == (a.items.has(item) or b.items.has(item))
@@ -45,9 +64,20 @@ pub spec fn is_merge(merged: Save, a: Save, b: Save) -> Bool {
         merged.share(total, device) == max(a.share(total, device), b.share(total, device))
       }
     })
-    and every name: Text {
-      story.is_merge(merged.story(name), a.story(name), b.story(name))
-    }
+}
+
+// Each field of `merged` is the merge of that field in `a` and `b`.
+pub spec fn is_merge(merged: Save, a: Save, b: Save) -> Bool {
+  is_combined(merged, a, b) and every name: Text {
+    story.is_merge(merged.story(name), a.story(name), b.story(name))
+  }
+}
+
+// The same, for all fields but one story.
+pub spec fn is_merge_but_for(left_out: Text, merged: Save, a: Save, b: Save) -> Bool {
+  is_combined(merged, a, b) and every name: Text {
+    name == left_out or story.is_merge(merged.story(name), a.story(name), b.story(name))
+  }
 }
 
 pub fn Save.merge(edit self, other: Save) {
