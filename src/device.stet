@@ -71,8 +71,47 @@ fn Device.own_share(self, total: Text) -> Count {
   max(@saved.share(total, @name), @memory.unsaved.share(total, @name))
 }
 
+// The copy of a story that the next step is played on.
+spec fn Device.session(self, name: Text) -> Story {
+  @memory.unsaved.stories.get(name) else @saved.story(name)
+}
+
 pub fn Device.play(edit self, play: Play) {
+  claim match play {
+    :add(total, amount) if (old self).own_share(total) + amount > Int.max_value() =>
+      fails Refusal.too_large
+    :advance(name, _, _) if rivals.has_diverged((old self).session(name)) => fails Refusal.diverged
+    else => succeeds
+  }
+
+  claim if fails { identical(self, old self) }
   claim identical(@saved, old @saved)
+  claim identical(@memory.questions, old @memory.questions)
+
+  // What's played is noted in its own field, and in no other.
+  claim every field: scores.Field {
+    now = @memory.unsaved.scores.get(field)
+    was = (old @memory).unsaved.scores.get(field)
+    if play is :score(played, score) and played == field {
+      scores.is_better_of(field.goal, now, was, score)
+    } else {
+      now == was
+    }
+  }
+
+  claim every item: Item {
+    is_collected = play is :collect(collected) and collected == item
+    @memory.unsaved.items.has(item) == (is_collected or (old @memory).unsaved.items.has(item))
+  }
+
+  claim every name: Text {
+    if succeeds and play is :advance(played, opening, step) and played == name {
+      rivals.is_advance(@memory.unsaved.story(name), (old self).session(name), @name, opening, step)
+    } else {
+      identical(@memory.unsaved.stories.get(name), (old @memory).unsaved.stories.get(name))
+    }
+  }
+
   claim every total: Text {
     added = if succeeds and play is :add(name, amount) and name == total { amount } else { 0 }
     @own_share(total) == (old self).own_share(total) + added
@@ -96,6 +135,7 @@ pub fn Device.play(edit self, play: Play) {
 
 pub fn Device.save(edit self) {
   claim save.is_merge(@saved, old @saved, old @memory.unsaved)
+  claim identical(@memory, Memory { ..old @memory, unsaved: Save {} })
   claim save.is_own_change(@saved, old @saved, @name)
   claim every total: Text {
     every device: DeviceName {
@@ -116,6 +156,7 @@ pub fn Device.save(edit self) {
 // The device starts again at once.
 pub fn Device.crash(edit self) {
   claim identical(@saved, old @saved)
+  claim identical(@memory, Memory {})
 
   @memory = Memory {}
 }
@@ -124,6 +165,16 @@ pub fn Device.crash(edit self) {
 pub fn Device.ask(edit self, name: Text) -> Question? {
   claim (result is not none) == rivals.has_diverged(@saved.story(name))
   claim identical(@saved, old @saved)
+  claim identical(@memory.unsaved, old @memory.unsaved)
+
+  // It's the saved story's question, and the one that a choice will answer.
+  claim identical(result, rivals.ask(@saved.story(name)))
+  claim every other: Text {
+    identical(
+      @memory.questions.get(other),
+      if other == name { result } else { (old @memory).questions.get(other) },
+    )
+  }
 
   question = rivals.ask(@saved.story(name))
   if question is some(asked) {
@@ -219,6 +270,10 @@ pub fn Device.receive(edit self, packet: Packet) -> Packet? {
   } else {
     identical(@saved, old @saved)
   }
+
+  // A sync disturbs neither the session nor a question that the player is thinking about.
+  claim identical(@memory.unsaved, old @memory.unsaved)
+  claim identical(@memory.questions, old @memory.questions)
 
   match packet.message {
     :offer(revision, offered) => {

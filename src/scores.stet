@@ -17,14 +17,16 @@ pub spec fn is_no_worse(goal: Goal, score: Int?, than: Int?) -> Bool {
   }
 }
 
+pub spec fn is_better_of(goal: Goal, best: Int?, a: Int?, b: Int?) -> Bool {
+  is_no_worse(goal, best, a) and is_no_worse(goal, best, b) and (best == a or best == b)
+}
+
 pub fn Scores.new() -> Scores { Scores {} }
 
 pub fn Scores.get(self, field: Field) -> Int? { @best.get(field) }
 
 pub fn Scores.record(edit self, field: Field, score: Int) {
-  claim is_no_worse(field.goal, @get(field), score)
-  claim is_no_worse(field.goal, @get(field), (old self).get(field))
-  claim @get(field) == score or @get(field) == (old self).get(field)
+  claim is_better_of(field.goal, @get(field), (old self).get(field), score)
   claim every other: Field { other == field or @get(other) == (old self).get(other) }
 
   edit best = @best.get_or_insert(field, score)
@@ -37,9 +39,7 @@ pub fn Scores.record(edit self, field: Field, score: Int) {
 // `merged` has the better score of `a` and `b` in every field.
 pub spec fn is_merge(merged: Scores, a: Scores, b: Scores) -> Bool {
   every field: Field {
-    is_no_worse(field.goal, merged.get(field), a.get(field))
-      and is_no_worse(field.goal, merged.get(field), b.get(field))
-      and (merged.get(field) == a.get(field) or merged.get(field) == b.get(field))
+    is_better_of(field.goal, merged.get(field), a.get(field), b.get(field))
   }
 }
 
