@@ -17,6 +17,9 @@ pub type Play =
   | add(total: Text, amount: Count)
   | advance(story: Text, opening: Scene, step: rivals.Step)
 
+// All that can happen on a device, apart from a sync.
+pub type Act = play(Play) | save | crash | ask(story: Text) | choose(story: Text, at: Int)
+
 pub table Refusal | message: Str {
   too_large       | "that total is too large to add to"
   diverged        | "that story has diverged, so a branch has to be chosen first"
@@ -244,6 +247,19 @@ pub fn Device.choose(edit self, name: Text, at: Int) {
   @saved.stories[name] = chosen
   @revision += 1
   @memory.questions.swap_remove(name)
+}
+
+pub fn Device.act(edit self, act: Act) {
+  claim if fails { identical(self, old self) }
+  claim save.is_own_change(@saved, old @saved, @name)
+
+  match act {
+    :play(play) => @play(play)
+    :save => @save()
+    :crash => @crash()
+    :ask(name) => _ = @ask(name)
+    :choose(name, at) => @choose(name, at)
+  }
 }
 
 pub fn Device.has_news_for(self, peer: DeviceName) -> Bool {

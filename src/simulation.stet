@@ -1,5 +1,6 @@
 // Carries out a script's events, and returns what's to be printed.
 import random
+import ./device { Act }
 import ./game { Game }
 import ./improvise
 import ./report
@@ -21,26 +22,31 @@ pub fn Simulation.new(script: Script, seed: Int) -> Simulation {
 
 pub fn Simulation.improvise(edit self) -> Text { improvise.next_line(edit @whims, @game, @world) }
 
+// For an act that only a bug could get refused.
+fn Simulation.must_act(edit self, name: DeviceName, act: Act) {
+  @world.act(name, act) catch refusal { panic("{refusal.message}") }
+}
+
 // The branches that this lists are the ones that a later `choose` is about.
 fn Simulation.show(edit self, name: DeviceName, title: Str) -> Text {
-  edit device = @world.devices[name]
-  for field, kind in @game {
-    if kind is :story(_) { _ = device.ask(field) }
+  for field, kind in copy @game {
+    if kind is :story(_) { @must_act(name, :ask(field)) }
   }
 
+  device = @world.devices[name]
   note = if device.has_unsaved() { " (without its unsaved progress)" } else { "" }
   report.of(@game, device.saved, "{title}{note}")
 }
 
 fn Simulation.act(edit self, name: DeviceName, action: Action) -> Text? {
   match action {
-    :play(play) => @world.devices[name].play(play)
-    :save => @world.devices[name].save()
-    :crash => @world.devices[name].crash()
+    :play(play) => @world.act(name, :play(play))
+    :save => @world.act(name, :save)
+    :crash => @world.act(name, :crash)
     :go_offline => @world.offline.add(name)
     :go_online => @world.offline.swap_remove(name)
     :show => return @show(name, name)
-    :choose(story, at) => @world.devices[name].choose(story, at)
+    :choose(story, at) => @world.act(name, :choose(story, at))
   }
 
   none
@@ -50,7 +56,7 @@ fn Simulation.act(edit self, name: DeviceName, action: Action) -> Text? {
 pub fn Simulation.perform(edit self, event: Event) -> Text? {
   match event {
     :act(name, action) => return @act(name, action)
-    :network(conditions) => @world.network.conditions = conditions
+    :network(conditions) => @world.set_conditions(conditions)
     :wait(rounds) => for _ in 0..rounds { @world.run_round() }
     :sync => @world.sync()
   }
@@ -63,7 +69,7 @@ fn Simulation.home(self) -> DeviceName { @world.devices.key_at(0) }
 
 // Has every device save, come online and sync. Returns the save that they then all hold.
 pub fn Simulation.merge_all(edit self) -> Text {
-  for name in @world.devices.keys() { @world.devices[name].save() }
+  for name in @world.devices.keys() { @must_act(name, :save) }
   @world.offline.clear()
   @world.sync()
 
@@ -83,6 +89,4 @@ pub fn Simulation.open_choices(self) -> List<Choice> {
     .filter(choice => choice.branch_count > 1)
 }
 
-pub fn Simulation.choose(edit self, story: Text, at: Int) {
-  @world.devices[@home()].choose(story, at) catch refusal { panic("{refusal.message}") }
-}
+pub fn Simulation.choose(edit self, story: Text, at: Int) { @must_act(@home(), :choose(story, at)) }

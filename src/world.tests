@@ -1,6 +1,6 @@
 fn World.play_for(edit self, name: Str, minutes: tally.Count) {
-  @devices[name].play(:add("minutes", minutes))
-  @devices[name].save()
+  @act(name, :play(:add("minutes", minutes)))
+  @act(name, :save)
 }
 
 fn World.minutes(self) -> Text {
@@ -22,7 +22,7 @@ test "progress is relayed between devices that are never online together" (seed:
 
 test "a sync finishes on the worst network allowed" {
   var world = World(["console", "phone"], 1)
-  world.network.conditions = network.Conditions { loss: 99, delay: 99, repeat: 99 }
+  world.set_conditions(Conditions { loss: 99, delay: 99, repeat: 99 })
   world.play_for("console", 60)
   world.play_for("phone", 25)
   world.sync()
