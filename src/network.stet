@@ -16,21 +16,31 @@ pub data Traffic { sent: Int = 0, lost: Int = 0, repeated: Int = 0 }
 pub type Network {
   pub conditions: Conditions = Conditions {},
   pub readonly traffic: Traffic = Traffic {},
-  in_flight: List<Packet> = [],
+  pub readonly in_flight: List<Packet> = [],
   rng: random.Rng,
 }
 
 pub fn Network.new(seed: Int) -> Network { Network { rng: random.new(seed) } }
 
+pub spec fn Network.holds(self, packet: Packet) -> Bool {
+  any held in @in_flight { identical(held, packet) }
+}
+
 fn Network.happens(edit self, chance: Percent) -> Bool { @rng.below(100) < chance }
 
 pub fn Network.send(edit self, take packet: Packet) {
+  claim every sent in @in_flight { identical(sent, old packet) or (old self).holds(sent) }
+
   @traffic.sent += 1
   if @happens(@conditions.loss) { @traffic.lost += 1 } else { @in_flight.push(packet) }
 }
 
 // Runs one round, and returns the packets that arrive in it, in any order.
 pub fn Network.arrivals(edit self) -> List<Packet> {
+  // It never makes up a packet, or changes one.
+  claim every packet in result { (old self).holds(packet) }
+  claim every packet in @in_flight { (old self).holds(packet) }
+
   var arrived = List<Packet>()
   for packet in replace(edit @in_flight, []) {
     if @happens(@conditions.delay) {

@@ -1,6 +1,8 @@
 // One player's devices, and the network between them.
 import ./device { Act, Device, Packet }
+import ./history { disk_of }
 import ./network { Conditions, Network }
+import ./save { Save }
 import ./tally { DeviceName }
 
 // Other modules can't replace a device or make up a packet, so the rules here cover every run.
@@ -8,16 +10,28 @@ pub type World {
   pub readonly devices: Map<DeviceName, Device>,
   pub offline: Set<DeviceName>,
   pub readonly network: Network,
+  saves: ProofOnly<List<Save>> = proof_only([Save {}]),  // All that was ever on a disk.
 }
   // No two devices have the same name.
   claim every name, device in @devices { device.name == name }
+  // No save is ahead of the device that it has news of.
+  claim history.is_sound(@saves, @devices)
+  claim every packet in @network.in_flight { is_genuine(packet, @saves) }
+
+spec fn is_genuine(packet: Packet, saves: [Save]) -> Bool {
+  if packet.message is :offer(_, offered) { history.includes(saves, offered.value) } else { true }
+}
 
 pub fn World.new(names: [DeviceName], seed: Int) -> World {
   devices = Map.of(names, name => (name, Device(name)))
   World { devices, offline: Set(), network: Network(seed) }
 }
 
-pub fn World.act(edit self, name: DeviceName, act: Act) { @devices[name].act(act) }
+pub fn World.act(edit self, name: DeviceName, act: Act) {
+  @devices[name].act(act)
+  proof history.stays_sound(@saves, @devices, old @devices, name)
+  @saves = proof_only(@saves + [disk_of(@devices, name)])
+}
 
 pub fn World.set_conditions(edit self, conditions: Conditions) { @network.conditions = conditions }
 
@@ -26,7 +40,14 @@ fn World.offer(edit self, name: DeviceName, peers: [DeviceName]) {
 }
 
 fn World.deliver(edit self, packet: Packet) {
+  proved require is_genuine(packet, @saves)
+  claim every other: Packet {
+    if is_genuine(other, old @saves) { is_genuine(other, @saves) }
+  }
+
   if @devices[packet.to].receive(packet) is some(reply) { @network.send(reply) }
+  proof history.stays_sound(@saves, @devices, old @devices, packet.to)
+  @saves = proof_only(@saves + [disk_of(@devices, packet.to)])
 }
 
 fn World.online(self) -> List<DeviceName> { @devices.keys().filter(name => not @offline.has(name)) }

@@ -1,0 +1,54 @@
+// For proofs about all devices together. A history lists every save that has ever been on a disk.
+//
+// The fact that the rest follows from is that no save knows more about a device than that device's
+// own disk does. So a sync never changes what a device has counted or written itself.
+import ./device { Device }
+import ./save { Save }
+import ./story { Stamp }
+import ./tally { DeviceName }
+
+pub type Devices = Map<DeviceName, Device>
+
+pub spec fn disk_of(devices: Devices, name: DeviceName) -> Save {
+  if devices.get(name) is some(device) { device.saved } else { Save {} }
+}
+
+pub spec fn includes(history: [Save], saved: Save) -> Bool {
+  any past in history { identical(past, saved) }
+}
+
+// `disk` has all that `other` says that `author` has counted and written.
+pub spec fn is_up_to_date(disk: Save, other: Save, author: DeviceName) -> Bool {
+  (every total: Text { other.share(total, author) <= disk.share(total, author) })
+    and every name: Text {
+      every stamp: Stamp {
+        if stamp.device == author and other.story(name).has_seen(stamp) {
+          disk.story(name).has_seen(stamp)
+        }
+      }
+    }
+}
+
+pub spec fn is_sound(history: [Save], devices: Devices) -> Bool {
+  every author: DeviceName {
+    includes(history, disk_of(devices, author))
+      and every past in history { is_up_to_date(disk_of(devices, author), past, author) }
+  }
+}
+
+// Only `name`'s disk has changed, by its own doing or by a merge with a save from the history.
+pub spec fn is_step(history: [Save], after: Devices, before: Devices, name: DeviceName) -> Bool {
+  now = disk_of(after, name)
+  was = disk_of(before, name)
+  (every other: DeviceName {
+    other == name or identical(disk_of(after, other), disk_of(before, other))
+  })
+    and save.keeps_progress(now, was)
+    and (save.is_own_change(now, was, name)
+      or any past in history { save.is_merge(now, was, past) })
+}
+
+pub proof fn stays_sound(history: [Save], after: Devices, before: Devices, name: DeviceName) {
+  require is_sound(history, before) and is_step(history, after, before, name)
+  claim is_sound(history + [disk_of(after, name)], after)
+}
