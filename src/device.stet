@@ -8,7 +8,7 @@
 import ./rivals { Question }
 import ./save { Item, Save, keeps_progress }
 import ./scores
-import ./story { Scene, Stamp, Story }
+import ./story { Branch, Scene, Stamp, Story }
 import ./tally { Count, DeviceName, Tally }
 
 pub type Play =
@@ -64,6 +64,10 @@ pub type Device {
       }
     }
   }
+  // A question only covers branches that have been on the disk.
+  claim every name, question in @memory.questions {
+    every stamp in question.shown { @saved.story(name).has_seen(stamp) }
+  }
 
 pub fn Device.new(name: Str) -> Device { Device { name, saved: Save {}, memory: Memory {} } }
 
@@ -77,6 +81,34 @@ fn Device.own_share(self, total: Text) -> Count {
 // The copy of a story that the next step is played on.
 spec fn Device.session(self, name: Text) -> Story {
   @memory.unsaved.stories.get(name) else @saved.story(name)
+}
+
+// Each story that's being played knows of all the writes that this device has saved.
+pub spec fn Device.sessions_know_own_writes(self) -> Bool {
+  every name: Text {
+    every stamp: Stamp {
+      if stamp.device == @name and @saved.story(name).has_seen(stamp) {
+        @session(name).has_seen(stamp)
+      }
+    }
+  }
+}
+
+// A branch that was played, and that the disk has never seen. The next save is sure to keep it.
+spec fn Device.new_branch(self, name: Text, stamp: Stamp) -> Branch? {
+  if @saved.story(name).has_seen(stamp) { return none }
+  @memory.unsaved.story(name).branches.get(stamp)
+}
+
+// The unsaved play and the open questions are the same, and the disk can still take the steps.
+pub spec fn keeps_session(after: Device, before: Device) -> Bool {
+  identical(after.memory.unsaved, before.memory.unsaved)
+    and identical(after.memory.questions, before.memory.questions)
+    and every name: Text {
+      every stamp: Stamp {
+        after.new_branch(name, stamp) == before.new_branch(name, stamp)
+      }
+    }
 }
 
 pub fn Device.play(edit self, play: Play) {
@@ -115,6 +147,15 @@ pub fn Device.play(edit self, play: Play) {
     }
   }
 
+  // The disk won't take a step for one that was replaced.
+  claim if (old self).sessions_know_own_writes() {
+    @sessions_know_own_writes() and every name: Text {
+      every stamp, branch in @session(name).branches {
+        (old self).session(name).branches.has(stamp) or @new_branch(name, stamp) == branch
+      }
+    }
+  }
+
   claim every total: Text {
     added = if succeeds and play is :add(name, amount) and name == total { amount } else { 0 }
     @own_share(total) == (old self).own_share(total) + added
@@ -148,6 +189,14 @@ pub fn Device.save(edit self) {
         } else {
           (old @saved).share(total, device)
         }
+    }
+  }
+
+  claim every name: Text {
+    every stamp: Stamp {
+      if (old self).new_branch(name, stamp) is some(branch) {
+        @saved.story(name).branches.get(stamp) == branch
+      }
     }
   }
 
@@ -237,6 +286,13 @@ pub fn Device.choose(edit self, name: Text, at: Int) {
       or @saved.story(name).branches.get(stamp) == branch
   }
 
+  // So do the unsaved steps themselves, which no question has shown.
+  claim every stamp: Stamp {
+    if succeeds and (old self).new_branch(name, stamp) is some(branch) {
+      @saved.story(name).branches.get(stamp) == branch
+    }
+  }
+
   question = @memory.questions.get(name) else fail Refusal.not_asked
   if not (0 <= at < question.rivals.size) { fail Refusal.no_such_branch }
 
@@ -252,6 +308,7 @@ pub fn Device.choose(edit self, name: Text, at: Int) {
 pub fn Device.act(edit self, act: Act) {
   claim if fails { identical(self, old self) }
   claim save.is_own_change(@saved, old @saved, @name)
+  claim if (old self).sessions_know_own_writes() { @sessions_know_own_writes() }
 
   match act {
     :play(play) => @play(play)

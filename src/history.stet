@@ -52,3 +52,43 @@ pub proof fn stays_sound(history: [Save], after: Devices, before: Devices, name:
   require is_sound(history, before) and is_step(history, after, before, name)
   claim is_sound(history + [disk_of(after, name)], after)
 }
+
+pub spec fn has_unique_stamps(history: [Save]) -> Bool {
+  every a in history {
+    every b in history { save.stamps_agree(a, b) }
+  }
+}
+
+// A new write has a stamp that its own device hasn't seen, and so nobody has.
+proof fn own_change_agrees(now: Save, was: Save, name: DeviceName, other: Save) {
+  require save.is_own_change(now, was, name) and is_up_to_date(was, other, name)
+  require save.stamps_agree(was, other)
+  claim save.stamps_agree(now, other)
+}
+
+proof fn merge_agrees(now: Save, was: Save, offered: Save, other: Save) {
+  require save.is_merge(now, was, offered)
+  require save.stamps_agree(was, other) and save.stamps_agree(offered, other)
+  claim save.stamps_agree(now, other)
+}
+
+pub proof fn stamps_stay_unique(
+  history: [Save],
+  after: Devices,
+  before: Devices,
+  name: DeviceName,
+) {
+  require is_sound(history, before) and is_step(history, after, before, name)
+  require has_unique_stamps(history)
+  claim has_unique_stamps(history + [disk_of(after, name)])
+
+  now = disk_of(after, name)
+  was = disk_of(before, name)
+  prove every past in history { save.stamps_agree(now, past) } by {
+    if history.first_where(offered => save.is_merge(now, was, offered)) is some(offered) {
+      merge_agrees(now, was, offered, past)
+    } else {
+      own_change_agrees(now, was, name, past)
+    }
+  }
+}

@@ -1,13 +1,13 @@
 // One player's devices, and the network between them.
 import ./device { Act, Device, Packet }
-import ./history { disk_of }
+import ./history { Devices, disk_of }
 import ./network { Conditions, Network }
 import ./save { Save }
 import ./tally { DeviceName }
 
 // Other modules can't replace a device or make up a packet, so the rules here cover every run.
 pub type World {
-  pub readonly devices: Map<DeviceName, Device>,
+  pub readonly devices: Devices,
   pub offline: Set<DeviceName>,
   pub readonly network: Network,
   saves: ProofOnly<List<Save>> = proof_only([Save {}]),  // All that was ever on a disk.
@@ -17,9 +17,23 @@ pub type World {
   // No save is ahead of the device that it has news of.
   claim history.is_sound(@saves, @devices)
   claim every packet in @network.in_flight { is_genuine(packet, @saves) }
+  // Two different branches of a story never have the same stamp, on any disks at any times.
+  claim history.has_unique_stamps(@saves)
+  // Nor will an unsaved step, since its session knows of all that its device has written.
+  claim every _, device in @devices { device.sessions_know_own_writes() }
 
 spec fn is_genuine(packet: Packet, saves: [Save]) -> Bool {
   if packet.message is :offer(_, offered) { history.includes(saves, offered.value) } else { true }
+}
+
+spec fn keeps_sessions(after: Devices, before: Devices) -> Bool {
+  every name: DeviceName {
+    match (after.get(name), before.get(name)) {
+      (some(now), some(was)) => device.keeps_session(now, was)
+      (none, none) => true
+      else => false
+    }
+  }
 }
 
 pub fn World.new(names: [DeviceName], seed: Int) -> World {
@@ -30,6 +44,7 @@ pub fn World.new(names: [DeviceName], seed: Int) -> World {
 pub fn World.act(edit self, name: DeviceName, act: Act) {
   @devices[name].act(act)
   proof history.stays_sound(@saves, @devices, old @devices, name)
+  proof history.stamps_stay_unique(@saves, @devices, old @devices, name)
   @saves = proof_only(@saves + [disk_of(@devices, name)])
 }
 
@@ -45,8 +60,11 @@ fn World.deliver(edit self, packet: Packet) {
     if is_genuine(other, old @saves) { is_genuine(other, @saves) }
   }
 
+  claim keeps_sessions(@devices, old @devices)
+
   if @devices[packet.to].receive(packet) is some(reply) { @network.send(reply) }
   proof history.stays_sound(@saves, @devices, old @devices, packet.to)
+  proof history.stamps_stay_unique(@saves, @devices, old @devices, packet.to)
   @saves = proof_only(@saves + [disk_of(@devices, packet.to)])
 }
 
@@ -55,6 +73,8 @@ fn World.online(self) -> List<DeviceName> { @devices.keys().filter(name => not @
 // Devices don't know who is offline, so they offer to everyone. What reaches an offline one is
 // lost.
 pub fn World.run_round(edit self) {
+  claim keeps_sessions(@devices, old @devices)
+
   peers = @devices.keys()
   for name in @online() { @offer(name, peers) }
   for packet in @network.arrivals() {
@@ -65,6 +85,8 @@ pub fn World.run_round(edit self) {
 // Runs until each online device has had its save confirmed by all the others. Old packets may still
 // be on their way after that.
 pub fn World.sync(edit self) {
+  claim keeps_sessions(@devices, old @devices)
+
   online = @online()
   while online.any(name => online.any(peer => @devices[name].has_news_for(peer))) { @run_round() }
 }
