@@ -74,7 +74,7 @@ pub fn Device.new(name: Str) -> Device { Device { name, saved: Save {}, memory: 
 pub fn Device.has_unsaved(self) -> Bool { @memory.unsaved != Save {} }
 
 // All that was added to a total on this device, whether or not it's saved yet.
-fn Device.own_share(self, total: Text) -> Count {
+pub fn Device.own_share(self, total: Text) -> Count {
   max(@saved.share(total, @name), @memory.unsaved.share(total, @name))
 }
 

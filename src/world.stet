@@ -1,6 +1,7 @@
 // One player's devices, and the network between them.
 import ./device { Act, Device, Packet }
 import ./history { Devices, disk_of }
+import ./ledger { Entry, pending, recorded }
 import ./network { Conditions, Network }
 import ./save { Save }
 import ./tally { DeviceName }
@@ -11,6 +12,7 @@ pub type World {
   pub offline: Set<DeviceName>,
   pub readonly network: Network,
   saves: ProofOnly<List<Save>> = proof_only([Save {}]),  // All that was ever on a disk.
+  pub readonly ledger: ProofOnly<List<Entry>> = proof_only([]),
 }
   // No two devices have the same name.
   claim every name, device in @devices { device.name == name }
@@ -21,6 +23,22 @@ pub type World {
   claim history.has_unique_stamps(@saves)
   // Nor will an unsaved step, since its session knows of all that its device has written.
   claim every _, device in @devices { device.sessions_know_own_writes() }
+  // Each device has counted exactly what was played on it, whatever it has been sent.
+  claim every _, device in @devices { counts_its_own(device, @ledger) }
+
+spec fn counts_its_own(device: Device, entries: [Entry]) -> Bool {
+  every total: Text {
+    saved = recorded(entries, device.name, total)
+    device.saved.share(total, device.name) == saved
+      and device.own_share(total) == saved + pending(entries, device.name, total)
+  }
+}
+
+// No device ever counts a minute twice, or one that wasn't saved.
+pub proof fn never_overcounts(world: World, name: DeviceName, author: DeviceName, total: Text) {
+  claim disk_of(world.devices, name).share(total, author)
+    <= if world.devices.has(author) { recorded(world.ledger, author, total) } else { 0 }
+}
 
 spec fn is_genuine(packet: Packet, saves: [Save]) -> Bool {
   if packet.message is :offer(_, offered) { history.includes(saves, offered.value) } else { true }
@@ -41,8 +59,30 @@ pub fn World.new(names: [DeviceName], seed: Int) -> World {
   World { devices, offline: Set(), network: Network(seed) }
 }
 
+fn acted(device: Device, act: Act) -> Device {
+  var after = copy device
+  after.act(act)
+  after
+}
+
 pub fn World.act(edit self, name: DeviceName, act: Act) {
+  require @devices.has(name)
+  claim if acted((old @devices)[name], act) returns after {
+    succeeds and identical(@devices.get(name), after)
+  } else {
+    fails and identical(self, old self)
+  }
+
+  claim every other: DeviceName {
+    other == name or identical(@devices.get(other), (old @devices).get(other))
+  }
+
+  claim if succeeds {
+    identical(@ledger, old @ledger + [Entry { device: name, act }])
+  }
+
   @devices[name].act(act)
+  @ledger = proof_only(@ledger + [Entry { device: name, act }])
   proof history.stays_sound(@saves, @devices, old @devices, name)
   proof history.stamps_stay_unique(@saves, @devices, old @devices, name)
   @saves = proof_only(@saves + [disk_of(@devices, name)])
@@ -60,7 +100,7 @@ fn World.deliver(edit self, packet: Packet) {
     if is_genuine(other, old @saves) { is_genuine(other, @saves) }
   }
 
-  claim keeps_sessions(@devices, old @devices)
+  claim keeps_sessions(@devices, old @devices) and identical(@ledger, old @ledger)
 
   if @devices[packet.to].receive(packet) is some(reply) { @network.send(reply) }
   proof history.stays_sound(@saves, @devices, old @devices, packet.to)
@@ -73,7 +113,7 @@ fn World.online(self) -> List<DeviceName> { @devices.keys().filter(name => not @
 // Devices don't know who is offline, so they offer to everyone. What reaches an offline one is
 // lost.
 pub fn World.run_round(edit self) {
-  claim keeps_sessions(@devices, old @devices)
+  claim keeps_sessions(@devices, old @devices) and identical(@ledger, old @ledger)
 
   peers = @devices.keys()
   for name in @online() { @offer(name, peers) }
@@ -85,7 +125,7 @@ pub fn World.run_round(edit self) {
 // Runs until each online device has had its save confirmed by all the others. Old packets may still
 // be on their way after that.
 pub fn World.sync(edit self) {
-  claim keeps_sessions(@devices, old @devices)
+  claim keeps_sessions(@devices, old @devices) and identical(@ledger, old @ledger)
 
   online = @online()
   while online.any(name => online.any(peer => @devices[name].has_news_for(peer))) { @run_round() }

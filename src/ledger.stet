@@ -1,0 +1,27 @@
+// For proofs. Works out what a total should be from what the players did, without looking at a
+// save.
+import ./device { Act }
+import ./tally { DeviceName }
+
+// An act that wasn't refused. A ledger lists them all, oldest first.
+pub data Entry { device: DeviceName, act: Act }
+
+// What `device` has added to `total` since it last saved, chose or crashed.
+pub spec fn pending(ledger: [Entry], device: DeviceName, total: Text) -> Int {
+  last = ledger.last() else return 0
+  before = pending(ledger[..ledger.size - 1], device, total)
+  if last.device != device { return before }
+  match last.act {
+    :play(:add(name, amount)) if name == total => before + amount
+    :play(_) | :ask(_) => before
+    :save | :choose(_, _) | :crash => 0
+  }
+}
+
+// All that `device` has added to `total`, and then saved before it next crashed.
+pub spec fn recorded(ledger: [Entry], device: DeviceName, total: Text) -> Int {
+  last = ledger.last() else return 0
+  earlier = ledger[..ledger.size - 1]
+  has_saved = last.device == device and last.act is :save | :choose(_, _)
+  recorded(earlier, device, total) + if has_saved { pending(earlier, device, total) } else { 0 }
+}
