@@ -45,13 +45,16 @@ type Memory {
 pub type Device {
   pub readonly name: DeviceName,
   pub readonly saved: Save,
-  revision: Revision = 0,
+  pub readonly revision: Revision = 0,
   memory: Memory,
 }
   // Whatever happens to a device, it keeps its best scores, its items and what it has counted. A
   // branch that was replaced never comes back, and one that's kept never changes.
   claim every method { keeps_progress(@saved, old @saved) }
   claim every method { save.stamps_agree(@saved, old @saved) }
+  // The save only gains something under a new revision.
+  claim @revision > 0 or keeps_progress(Save {}, @saved)
+  claim every method { is_later(self, old self) }
   // A device only adds to its own share of a total.
   claim every _, counted in @memory.unsaved.totals {
     every other: DeviceName { other == @name or counted.share(other) == 0 }
@@ -68,6 +71,11 @@ pub type Device {
   claim every name, question in @memory.questions {
     every stamp in question.shown { @saved.story(name).has_seen(stamp) }
   }
+
+pub spec fn is_later(after: Device, before: Device) -> Bool {
+  after.revision > before.revision
+    or (after.revision == before.revision and keeps_progress(before.saved, after.saved))
+}
 
 pub fn Device.new(name: Str) -> Device { Device { name, saved: Save {}, memory: Memory {} } }
 
@@ -309,6 +317,7 @@ pub fn Device.act(edit self, act: Act) {
   claim if fails { identical(self, old self) }
   claim save.is_own_change(@saved, old @saved, @name)
   claim if (old self).sessions_know_own_writes() { @sessions_know_own_writes() }
+  claim every peer: DeviceName { @confirmed_by(peer) <= (old self).confirmed_by(peer) }
 
   match act {
     :play(play) => @play(play)
@@ -319,15 +328,20 @@ pub fn Device.act(edit self, act: Act) {
   }
 }
 
+pub fn Device.confirmed_by(self, peer: DeviceName) -> Revision { @memory.confirmed.share(peer) }
+
 pub fn Device.has_news_for(self, peer: DeviceName) -> Bool {
-  peer != @name and @memory.confirmed.share(peer) < @revision
+  peer != @name and @confirmed_by(peer) < @revision
 }
 
 pub fn Device.offers(self, peers: [DeviceName]) -> List<Packet> {
   // Only what's saved may leave. After a crash, this device would count unsaved minutes and number
   // unsaved branches afresh, and its peers would take the new ones for those that they already had.
   claim every packet in result {
-    packet.message is :offer(_, offered) and identical(offered.value, @saved)
+    packet.message is :offer(revision, offered)
+      and identical(offered.value, @saved)
+      and revision == @revision
+      and packet.from == @name
   }
 
   waiting = peers.filter(peer => @has_news_for(peer))
@@ -347,11 +361,26 @@ pub fn Device.receive(edit self, packet: Packet) -> Packet? {
   // A sync disturbs neither the session nor a question that the player is thinking about.
   claim identical(@memory.unsaved, old @memory.unsaved)
   claim identical(@memory.questions, old @memory.questions)
+  claim if packet.message is :offer(_, offered)
+      and save.is_up_to_date(old @saved, offered.value, @name) {
+    keeps_session(self, old self)
+  }
+
+  // It confirms each offer, and believes only the confirmations that it's sent.
+  claim match packet.message {
+    :offer(revision, _) => identical(@memory, old @memory)
+      and identical(result, Packet { from: @name, to: packet.from, message: :confirm(revision) })
+    :confirm(revision) => result is none and every peer: DeviceName {
+      @confirmed_by(peer)
+        == max((old self).confirmed_by(peer), if peer == packet.from { revision } else { 0 })
+    }
+  }
 
   match packet.message {
     :offer(revision, offered) => {
       before = @saved
       @saved.merge(offered.value)
+      proof save.equal_saves_keep_progress(@saved, before)
 
       // What's new here is passed on, so progress reaches devices that are never online together.
       if @saved != before { @revision += 1 }

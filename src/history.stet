@@ -3,8 +3,7 @@
 // The fact that the rest follows from is that no save knows more about a device than that device's
 // own disk does. So a sync never changes what a device has counted or written itself.
 import ./device { Device }
-import ./save { Save }
-import ./story { Stamp }
+import ./save { Save, is_up_to_date }
 import ./tally { DeviceName }
 
 pub type Devices = Map<DeviceName, Device>
@@ -15,18 +14,6 @@ pub spec fn disk_of(devices: Devices, name: DeviceName) -> Save {
 
 pub spec fn includes(history: [Save], saved: Save) -> Bool {
   any past in history { identical(past, saved) }
-}
-
-// `disk` has all that `other` says that `author` has counted and written.
-pub spec fn is_up_to_date(disk: Save, other: Save, author: DeviceName) -> Bool {
-  (every total: Text { other.share(total, author) <= disk.share(total, author) })
-    and every name: Text {
-      every stamp: Stamp {
-        if stamp.device == author and other.story(name).has_seen(stamp) {
-          disk.story(name).has_seen(stamp)
-        }
-      }
-    }
 }
 
 pub spec fn is_sound(history: [Save], devices: Devices) -> Bool {

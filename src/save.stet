@@ -1,6 +1,6 @@
 // A saved game, and how two copies of it are merged, field by field.
 import ./scores { Scores }
-import ./story { Story }
+import ./story { Stamp, Story }
 import ./tally { Count, DeviceName, Tally }
 
 pub data Item { collection: Text, name: Text }
@@ -36,8 +36,31 @@ pub spec fn keeps_progress(later: Save, earlier: Save) -> Bool {
     and every name: Text { story.keeps_history(later.story(name), earlier.story(name)) }
 }
 
+// `==` ignores the order of fields and of devices, but no progress.
+pub proof fn equal_saves_keep_progress(a: Save, b: Save) {
+  claim if a == b { keeps_progress(b, a) }
+
+  if a == b {
+    prove every total: Text { a.totals.get(total) == b.totals.get(total) }
+    prove every name: Text { a.stories.get(name) == b.stories.get(name) }
+    prove every name: Text { story.keeps_history(b.story(name), a.story(name)) }
+  }
+}
+
 pub spec fn stamps_agree(a: Save, b: Save) -> Bool {
   every name: Text { story.stamps_agree(a.story(name), b.story(name)) }
+}
+
+// `disk` has all that `other` says that `author` has counted and written.
+pub spec fn is_up_to_date(disk: Save, other: Save, author: DeviceName) -> Bool {
+  (every total: Text { other.share(total, author) <= disk.share(total, author) })
+    and every name: Text {
+      every stamp: Stamp {
+        if stamp.device == author and other.story(name).has_seen(stamp) {
+          disk.story(name).has_seen(stamp)
+        }
+      }
+    }
 }
 
 // What `device` may do to a save by itself. Only a sync brings other devices' counts and writes.

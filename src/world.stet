@@ -3,6 +3,7 @@ import ./device { Act, Device, Packet }
 import ./history { Devices, disk_of }
 import ./ledger { Entry, pending, recorded }
 import ./network { Conditions, Network }
+import ./receipts { is_truthful }
 import ./save { Save }
 import ./tally { DeviceName }
 
@@ -25,6 +26,9 @@ pub type World {
   claim every _, device in @devices { device.sessions_know_own_writes() }
   // Each device has counted exactly what was played on it, whatever it has been sent.
   claim every _, device in @devices { counts_its_own(device, @ledger) }
+  // A device only believes that a peer has its save if it does.
+  claim receipts.are_true(@devices)
+  claim every packet in @network.in_flight { is_truthful(packet, @devices) }
 
 spec fn counts_its_own(device: Device, entries: [Entry]) -> Bool {
   every total: Text {
@@ -82,6 +86,7 @@ pub fn World.act(edit self, name: DeviceName, act: Act) {
   }
 
   @devices[name].act(act)
+  proof receipts.stay_true(@devices, old @devices)
   @ledger = proof_only(@ledger + [Entry { device: name, act }])
   proof history.stays_sound(@saves, @devices, old @devices, name)
   proof history.stamps_stay_unique(@saves, @devices, old @devices, name)
@@ -95,7 +100,11 @@ fn World.offer(edit self, name: DeviceName, peers: [DeviceName]) {
 }
 
 fn World.deliver(edit self, packet: Packet) {
-  proved require is_genuine(packet, @saves)
+  proved require is_genuine(packet, @saves) and is_truthful(packet, @devices)
+  claim every other: Packet {
+    if is_truthful(other, old @devices) { is_truthful(other, @devices) }
+  }
+
   claim every other: Packet {
     if is_genuine(other, old @saves) { is_genuine(other, @saves) }
   }
@@ -103,6 +112,8 @@ fn World.deliver(edit self, packet: Packet) {
   claim keeps_sessions(@devices, old @devices) and identical(@ledger, old @ledger)
 
   if @devices[packet.to].receive(packet) is some(reply) { @network.send(reply) }
+  proof receipts.stay_true(@devices, old @devices)
+  proof receipts.reply_is_true(packet, @devices)
   proof history.stays_sound(@saves, @devices, old @devices, packet.to)
   proof history.stamps_stay_unique(@saves, @devices, old @devices, packet.to)
   @saves = proof_only(@saves + [disk_of(@devices, packet.to)])
@@ -117,7 +128,10 @@ pub fn World.run_round(edit self) {
 
   peers = @devices.keys()
   for name in @online() { @offer(name, peers) }
-  for packet in @network.arrivals() {
+  arrived = @network.arrivals()
+  for packet in arrived {
+    invariant every other in arrived { is_truthful(other, @devices) }
+
     if not @offline.has(packet.to) { @deliver(packet) }
   }
 }
