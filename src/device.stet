@@ -313,11 +313,29 @@ pub fn Device.choose(edit self, name: Text, at: Int) {
   @memory.questions.swap_remove(name)
 }
 
+// What `act` does to the device's own share of each total, in memory and on the disk.
+pub spec fn counts_act(after: Device, before: Device, act: Act) -> Bool {
+  after.name == before.name and every total: Text {
+    played = before.own_share(total)
+    saved = before.saved.share(total, before.name)
+    now_played = after.own_share(total)
+    now_saved = after.saved.share(total, after.name)
+    match act {
+      :play(:add(name, amount)) if name == total =>
+        now_played == played + amount and now_saved == saved
+      :play(_) | :ask(_) => now_played == played and now_saved == saved
+      :save | :choose(_, _) => now_played == played and now_saved == played
+      :crash => now_played == saved and now_saved == saved
+    }
+  }
+}
+
 pub fn Device.act(edit self, act: Act) {
   claim if fails { identical(self, old self) }
   claim save.is_own_change(@saved, old @saved, @name)
   claim if (old self).sessions_know_own_writes() { @sessions_know_own_writes() }
   claim every peer: DeviceName { @confirmed_by(peer) <= (old self).confirmed_by(peer) }
+  claim if succeeds { counts_act(self, old self, act) }
 
   match act {
     :play(play) => @play(play)

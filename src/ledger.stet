@@ -25,3 +25,24 @@ pub spec fn recorded(ledger: [Entry], device: DeviceName, total: Text) -> Int {
   has_saved = last.device == device and last.act is :save | :choose(_, _)
   recorded(earlier, device, total) + if has_saved { pending(earlier, device, total) } else { 0 }
 }
+
+pub proof fn others_are_unchanged(ledger: [Entry], entry: Entry, device: DeviceName) {
+  claim if device != entry.device {
+    every total: Text {
+      recorded(ledger + [entry], device, total) == recorded(ledger, device, total)
+        and pending(ledger + [entry], device, total) == pending(ledger, device, total)
+    }
+  }
+}
+
+// All that `device` has added to `total`, and not lost in a crash.
+pub spec fn played(ledger: [Entry], device: DeviceName, total: Text) -> Int {
+  recorded(ledger, device, total) + pending(ledger, device, total)
+}
+
+// By `later`, the device has saved just what it had played by `earlier`.
+pub spec fn has_recorded_all(later: [Entry], earlier: [Entry], device: DeviceName) -> Bool {
+  every total: Text {
+    recorded(later, device, total) == played(earlier, device, total)
+  }
+}

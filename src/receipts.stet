@@ -26,26 +26,74 @@ pub spec fn are_true(devices: Devices) -> Bool {
   }
 }
 
+spec fn has_moved_on(after: Devices, before: Devices, name: DeviceName) -> Bool {
+  keeps_progress(disk_of(after, name), disk_of(before, name))
+    and if before.get(name) is some(was) { after.get(name) is some(now) and is_later(now, was) }
+}
+
 // They're the same devices, at a later time.
 pub spec fn moves_on(after: Devices, before: Devices) -> Bool {
-  every name: DeviceName {
-    keeps_progress(disk_of(after, name), disk_of(before, name))
-      and if before.get(name) is some(was) { after.get(name) is some(now) and is_later(now, was) }
+  every name: DeviceName { has_moved_on(after, before, name) }
+}
+
+pub proof fn moves_on_again(last: Devices, middle: Devices, first: Devices) {
+  require moves_on(last, middle) and moves_on(middle, first)
+  claim moves_on(last, first)
+
+  prove every name: DeviceName { has_moved_on(last, first, name) } by {
+    prove has_moved_on(last, middle, name) and has_moved_on(middle, first, name)
+    save.progress_carries_over(disk_of(last, name), disk_of(middle, name), disk_of(first, name))
+    save.progress_carries_over(disk_of(first, name), disk_of(middle, name), disk_of(last, name))
   }
 }
 
+proof fn still_covers(
+  held: Save,
+  was_held: Save,
+  after: Devices,
+  before: Devices,
+  owner: DeviceName,
+  revision: Revision,
+) {
+  require has_moved_on(after, before, owner) and keeps_progress(held, was_held)
+  claim if covers(was_held, before, owner, revision) { covers(held, after, owner, revision) }
+
+  save.progress_carries_over(held, was_held, disk_of(before, owner))
+  save.progress_carries_over(held, disk_of(before, owner), disk_of(after, owner))
+}
+
 pub proof fn stay_true(after: Devices, before: Devices) {
-  require moves_on(after, before)
+  require moves_on(after, before) and are_true(before)
   claim every packet: Packet {
     if is_truthful(packet, before) { is_truthful(packet, after) }
+  } by {
+    match packet.message {
+      :offer(revision, offered) =>
+        still_covers(offered.value, offered.value, after, before, packet.from, revision)
+      :confirm(revision) => still_covers(
+        disk_of(after, packet.from),
+        disk_of(before, packet.from),
+        after,
+        before,
+        packet.to,
+        revision,
+      )
+    }
   }
 
   claim every name, device in before {
     every peer: DeviceName {
-      if are_true(before) {
-        covers(disk_of(after, peer), after, name, device.confirmed_by(peer))
-      }
+      covers(disk_of(after, peer), after, name, device.confirmed_by(peer))
     }
+  } by {
+    still_covers(
+      disk_of(after, peer),
+      disk_of(before, peer),
+      after,
+      before,
+      name,
+      device.confirmed_by(peer),
+    )
   }
 }
 

@@ -36,6 +36,12 @@ pub spec fn keeps_progress(later: Save, earlier: Save) -> Bool {
     and every name: Text { story.keeps_history(later.story(name), earlier.story(name)) }
 }
 
+pub proof fn progress_carries_over(last: Save, middle: Save, first: Save) {
+  claim if keeps_progress(last, middle) and keeps_progress(middle, first) {
+    keeps_progress(last, first)
+  }
+}
+
 // `==` ignores the order of fields and of devices, but no progress.
 pub proof fn equal_saves_keep_progress(a: Save, b: Save) {
   claim if a == b { keeps_progress(b, a) }
@@ -45,6 +51,25 @@ pub proof fn equal_saves_keep_progress(a: Save, b: Save) {
     prove every name: Text { a.stories.get(name) == b.stories.get(name) }
     prove every name: Text { story.keeps_history(b.story(name), a.story(name)) }
   }
+}
+
+// They have the same best scores, items, counts and branches.
+pub spec fn is_same(a: Save, b: Save) -> Bool {
+  (every field: scores.Field { a.scores.get(field) == b.scores.get(field) })
+    and (every item: Item { a.items.has(item) == b.items.has(item) })
+    and (every total: Text {
+      every device: DeviceName { a.share(total, device) == b.share(total, device) }
+    })
+    and every name: Text {
+      every stamp: Stamp {
+        a.story(name).branches.get(stamp) == b.story(name).branches.get(stamp)
+      }
+    }
+}
+
+pub proof fn same_if_neither_is_behind(a: Save, b: Save) {
+  require keeps_progress(a, b) and keeps_progress(b, a) and stamps_agree(a, b)
+  claim is_same(a, b)
 }
 
 pub spec fn stamps_agree(a: Save, b: Save) -> Bool {

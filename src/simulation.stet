@@ -69,9 +69,7 @@ fn Simulation.home(self) -> DeviceName { @world.devices.key_at(0) }
 
 // Has every device save, come online and sync. Returns the save that they then all hold.
 pub fn Simulation.merge_all(edit self) -> Text {
-  for name in @world.devices.keys() { @must_act(name, :save) }
-  @world.offline.clear()
-  @world.sync()
+  @world.sync_all()
 
   traffic = @world.network.traffic
   summary = "Synced {@world.devices.size.with_noun("device", "devices")}. "

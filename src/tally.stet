@@ -19,6 +19,40 @@ pub fn Tally.sum(self) -> i128 {
   sum
 }
 
+// Adding up the shares device by device gives the sum.
+pub proof fn sum_is_by_device(tally: Tally, names: [DeviceName]) {
+  require names.all_distinct(name => name)
+  require every device: DeviceName { names.has(device) or tally.share(device) == 0 }
+  claim tally.shares.values().sum() == names.sum(name => tally.share(name))
+
+  entries = tally.shares.entry_list()
+  prove every entry in entries { entry.value == names.sum(name => share_in(entry, name)) } by {
+    if names.find(entry.key) is some(at) {
+      sum_differs_at(names, at, name => share_in(entry, name), _ => 0)
+    }
+  }
+
+  prove every name in names {
+    tally.share(name) == entries.sum(entry => share_in(entry, name))
+  } by {
+    if entries.find_where(entry => entry.key == name) is some(at) {
+      sum_differs_at(entries, at, entry => share_in(entry, name), _ => 0)
+    }
+  }
+
+  sum_by_rows_or_columns(
+    entries,
+    names,
+    (entry, name) => share_in(entry, name),
+    entry => entry.value,
+    name => tally.share(name),
+  )
+}
+
+spec fn share_in(entry: MapEntry<DeviceName, Count>, name: DeviceName) -> Int {
+  if entry.key == name { entry.value } else { 0 }
+}
+
 pub fn Tally.largest(self) -> Count {
   claim every device: DeviceName { @share(device) <= result }
   claim result == 0 or any device, _ in @shares { @share(device) == result }

@@ -1,7 +1,7 @@
 // One player's devices, and the network between them.
 import ./device { Act, Device, Packet }
 import ./history { Devices, disk_of }
-import ./ledger { Entry, pending, recorded }
+import ./ledger { Entry, has_recorded_all, pending, recorded }
 import ./network { Conditions, Network }
 import ./receipts { is_truthful }
 import ./save { Save }
@@ -17,6 +17,8 @@ pub type World {
 }
   // No two devices have the same name.
   claim every name, device in @devices { device.name == name }
+  // No device is dropped, or loses what it has saved.
+  claim every method { receipts.moves_on(@devices, old @devices) }
   // No save is ahead of the device that it has news of.
   claim history.is_sound(@saves, @devices)
   claim every packet in @network.in_flight { is_genuine(packet, @saves) }
@@ -36,6 +38,11 @@ spec fn counts_its_own(device: Device, entries: [Entry]) -> Bool {
     device.saved.share(total, device.name) == saved
       and device.own_share(total) == saved + pending(entries, device.name, total)
   }
+}
+
+// All that was added to a total, and saved, on any device.
+pub spec fn World.all_recorded(self, total: Text) -> Int {
+  @devices.keys().sum(author => recorded(@ledger, author, total))
 }
 
 // No device ever counts a minute twice, or one that wasn't saved.
@@ -63,6 +70,11 @@ pub fn World.new(names: [DeviceName], seed: Int) -> World {
   World { devices, offline: Set(), network: Network(seed) }
 }
 
+proof fn act_is_counted(after: Device, before: Device, entries: [Entry], act: Act) {
+  require counts_its_own(before, entries) and device.counts_act(after, before, act)
+  claim counts_its_own(after, entries + [Entry { device: before.name, act }])
+}
+
 fn acted(device: Device, act: Act) -> Device {
   var after = copy device
   after.act(act)
@@ -88,6 +100,14 @@ pub fn World.act(edit self, name: DeviceName, act: Act) {
   @devices[name].act(act)
   proof receipts.stay_true(@devices, old @devices)
   @ledger = proof_only(@ledger + [Entry { device: name, act }])
+  prove counts_its_own(@devices[name], @ledger) by {
+    act_is_counted(@devices[name], (old @devices)[name], old @ledger, act)
+  }
+
+  prove every other, device in @devices { counts_its_own(device, @ledger) } by {
+    ledger.others_are_unchanged(old @ledger, Entry { device: name, act }, other)
+  }
+
   proof history.stays_sound(@saves, @devices, old @devices, name)
   proof history.stamps_stay_unique(@saves, @devices, old @devices, name)
   @saves = proof_only(@saves + [disk_of(@devices, name)])
@@ -96,6 +116,8 @@ pub fn World.act(edit self, name: DeviceName, act: Act) {
 pub fn World.set_conditions(edit self, conditions: Conditions) { @network.conditions = conditions }
 
 fn World.offer(edit self, name: DeviceName, peers: [DeviceName]) {
+  claim identical(@devices, old @devices)
+
   for packet in @devices[name].offers(peers) { @network.send(packet) }
 }
 
@@ -113,13 +135,23 @@ fn World.deliver(edit self, packet: Packet) {
 
   if @devices[packet.to].receive(packet) is some(reply) { @network.send(reply) }
   proof receipts.stay_true(@devices, old @devices)
+  prove every total: Text {
+    @devices[packet.to].saved.share(total, packet.to)
+      == (old @devices)[packet.to].saved.share(total, packet.to)
+  }
+
+  prove counts_its_own(@devices[packet.to], @ledger)
   proof receipts.reply_is_true(packet, @devices)
   proof history.stays_sound(@saves, @devices, old @devices, packet.to)
   proof history.stamps_stay_unique(@saves, @devices, old @devices, packet.to)
   @saves = proof_only(@saves + [disk_of(@devices, packet.to)])
 }
 
-fn World.online(self) -> List<DeviceName> { @devices.keys().filter(name => not @offline.has(name)) }
+fn World.online(self) -> List<DeviceName> {
+  claim every name: DeviceName { result.has(name) == @is_online(name) }
+
+  @devices.keys().filter(name => not @offline.has(name))
+}
 
 // Devices don't know who is offline, so they offer to everyone. What reaches an offline one is
 // lost.
@@ -131,16 +163,108 @@ pub fn World.run_round(edit self) {
   arrived = @network.arrivals()
   for packet in arrived {
     invariant every other in arrived { is_truthful(other, @devices) }
+    invariant receipts.moves_on(@devices, old @devices)
 
-    if not @offline.has(packet.to) { @deliver(packet) }
+    if @offline.has(packet.to) { continue }
+    spec before = @devices
+    @deliver(packet)
+    proof receipts.moves_on_again(@devices, before, old @devices)
   }
+}
+
+spec fn World.is_online(self, name: DeviceName) -> Bool {
+  @devices.has(name) and not @offline.has(name)
+}
+
+// No online device has anything left to offer to another.
+pub spec fn World.is_synced(self) -> Bool {
+  every name, device in @devices {
+    every peer: DeviceName {
+      if @is_online(name) and @is_online(peer) { not device.has_news_for(peer) }
+    }
+  }
+}
+
+// Once they have synced, any two online devices hold the same save.
+pub proof fn synced_devices_agree(world: World, a: DeviceName, b: DeviceName) {
+  require world.is_synced() and world.is_online(a) and world.is_online(b)
+  claim save.is_same(disk_of(world.devices, a), disk_of(world.devices, b))
+
+  save.same_if_neither_is_behind(disk_of(world.devices, a), disk_of(world.devices, b))
+}
+
+// Once they have all synced, each device's total has every saved minute, exactly once.
+pub proof fn synced_total_is_exact(world: World, name: DeviceName, total: Text) {
+  require world.is_synced() and world.offline.is_empty() and world.devices.has(name)
+  claim disk_of(world.devices, name).sum(total) == world.all_recorded(total)
+
+  saved = disk_of(world.devices, name)
+  names = world.devices.keys()
+  counted = saved.totals.get(total) else tally.Tally()
+  prove every author in names {
+    counted.share(author) == recorded(world.ledger, author, total)
+  } by {
+    synced_devices_agree(world, name, author)
+  }
+
+  prove every author: DeviceName { names.has(author) or counted.share(author) == 0 } by {
+    never_overcounts(world, name, author, total)
+  }
+
+  tally.sum_is_by_device(counted, names)
 }
 
 // Runs until each online device has had its save confirmed by all the others. Old packets may still
 // be on their way after that.
 pub fn World.sync(edit self) {
   claim keeps_sessions(@devices, old @devices) and identical(@ledger, old @ledger)
+  claim identical(@offline, old @offline) and @is_synced()
 
   online = @online()
-  while online.any(name => online.any(peer => @devices[name].has_news_for(peer))) { @run_round() }
+  while online.any(name => online.any(peer => @devices[name].has_news_for(peer))) {
+    invariant every name: DeviceName { online.has(name) == @is_online(name) }
+
+    @run_round()
+  }
+}
+
+fn World.save_all(edit self) {
+  claim every name: DeviceName { @devices.has(name) == (old @devices).has(name) }
+  claim every name, _ in @devices { has_recorded_all(@ledger, old @ledger, name) }
+
+  names = @devices.keys()
+  for at, name in names {
+    invariant every other: DeviceName {
+      every total: Text {
+        ledger.played(@ledger, other, total) == ledger.played(old @ledger, other, total)
+      }
+    }
+
+    invariant every done in names[..at] { has_recorded_all(@ledger, old @ledger, done) }
+    invariant receipts.moves_on(@devices, old @devices)
+
+    spec before = @devices
+    @act(name, :save) catch _ { panic("a save is never refused") }
+    proof receipts.moves_on_again(@devices, before, old @devices)
+  }
+}
+
+// Has every device save, come online and sync.
+pub fn World.sync_all(edit self) {
+  claim every name, _ in @devices { has_recorded_all(@ledger, old @ledger, name) }
+  claim every a, first in @devices {
+    every b, second in @devices { save.is_same(first.saved, second.saved) }
+  } by {
+    synced_devices_agree(self, a, b)
+  }
+
+  claim every name, device in @devices {
+    every total: Text { device.saved.sum(total) == @all_recorded(total) }
+  } by {
+    synced_total_is_exact(self, name, total)
+  }
+
+  @save_all()
+  @offline.clear()
+  @sync()
 }
