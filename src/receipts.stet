@@ -41,9 +41,7 @@ pub proof fn moves_on_again(last: Devices, middle: Devices, first: Devices) {
   claim moves_on(last, first)
 
   prove every name: DeviceName { has_moved_on(last, first, name) } by {
-    prove has_moved_on(last, middle, name) and has_moved_on(middle, first, name)
     save.progress_carries_over(disk_of(last, name), disk_of(middle, name), disk_of(first, name))
-    save.progress_carries_over(disk_of(first, name), disk_of(middle, name), disk_of(last, name))
   }
 }
 
@@ -59,7 +57,6 @@ proof fn still_covers(
   claim if covers(was_held, before, owner, revision) { covers(held, after, owner, revision) }
 
   save.progress_carries_over(held, was_held, disk_of(before, owner))
-  save.progress_carries_over(held, disk_of(before, owner), disk_of(after, owner))
 }
 
 pub proof fn stay_true(after: Devices, before: Devices) {

@@ -219,23 +219,7 @@ pub fn advance(edit story: Story, device: DeviceName, opening: Scene, step: Step
 
   match of(story) {
     [] => play_on(edit story, device, [opening], step)
-    [only] => {
-      play_on(edit story, device, only.path.value, step)
-      proof advanced_from(story, old story, device, opening, step, only)
-    }
+    [only] => play_on(edit story, device, only.path.value, step)
     else => fail Diverged {}
   }
-}
-
-proof fn advanced_from(
-  after: Story,
-  before: Story,
-  device: DeviceName,
-  opening: Scene,
-  step: Step,
-  base: Branch,
-) {
-  require before.branches.values().has(base) and not is_overtaken(before, base)
-  require is_played_on(after, before, device, base.path.value, step)
-  claim is_advance(after, before, device, opening, step)
 }

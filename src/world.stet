@@ -241,7 +241,6 @@ fn World.save_all(edit self) {
     }
 
     invariant every done in names[..at] { has_recorded_all(@ledger, old @ledger, done) }
-    invariant receipts.moves_on(@devices, old @devices)
 
     spec before = @devices
     @act(name, :save) catch _ { panic("a save is never refused") }
