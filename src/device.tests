@@ -57,6 +57,16 @@ test "a branch that arrives during a session is neither mixed in nor overwritten
   expect phone.play(go_to("hoard")) fails Refusal.diverged
 }
 
+test "a step that changes nothing is no rival, but it does begin a session" {
+  var phone = Device("phone")
+  phone.play(go_to("gate"))
+  phone.hear_from(after("console", [go_to("tower")]))
+  plays_on = each(false, true)
+  if plays_on { phone.play(go_to("cave")) }
+  phone.save()
+  expect endings(phone) == if plays_on { "cave tower" } else { "tower" }
+}
+
 test "a choice has to be one that was shown, since the last crash" {
   var phone = diverged()
   expect phone.choose("quest", 0) fails Refusal.not_asked

@@ -132,6 +132,76 @@ test "each story is asked about until it's answered or put off" with scenarios {
   })
 }
 
+test "a choice is from the list that was shown last" with scenarios {
+  lines = """
+    console: advance war ally=crown reward=sword
+    console: save
+    phone: advance war ally=rebels reward=bow
+    phone: save
+    handheld: advance war ally=pirates reward=ship
+    sync
+    phone: show
+    handheld: save
+    sync
+    phone: show
+    phone: choose war 2
+    """
+  with_script(declarations + lines, () => {
+    expect printed(run_command("script")).ends_with("""
+          2) ally=pirates reward=ship (played on handheld)
+          3) ally=rebels reward=bow (played on phone)
+      Merged save:
+        badges  -
+        war     ally=pirates reward=ship
+      """)
+  })
+}
+
+test "two fields of each kind are printed and chosen apart" with scenarios {
+  text = """
+    collection badges
+    collection cards
+    total minutes
+    total coins
+    story war ally=none
+    story love partner=none
+    device console
+    device phone
+    device handheld
+    console: collect badges knight
+    console: add minutes 60
+    console: advance war ally=crown
+    console: advance love partner=ash
+    phone: collect cards ace
+    phone: add minutes 25
+    phone: add coins 7
+    phone: advance war ally=rebels
+    phone: advance love partner=mira
+    handheld: advance war ally=pirates
+    """
+  with_script(text, () => {
+    output = printed(run_command("script", input: "3\n1\n"))
+    expect output.contains("Which branch of war do you keep? Type 1 to 3,")
+    expect output.ends_with("""
+      {prompt("love")}
+      Merged save:
+        badges   knight
+        cards    ace
+        minutes  85 (console 60, phone 25)
+        coins    7 (phone 7)
+        war      ally=rebels
+        love     partner=ash
+      """)
+  })
+}
+
+test "an answer that isn't even text is asked for again" with scenarios {
+  with_script(road_trip.utf8_lossy(), () => {
+    expect printed(run_command("script", input: [0xff, '\n']))
+      == "{printed(run_command("script"))}\n{prompt("war")}"
+  })
+}
+
 test "a refusal is reported, and the script goes on" with scenarios {
   with_script(declarations + "phone: choose war 1\nphone: collect badges outlaw", () => {
     expect printed(run_command("script")) == """
@@ -254,6 +324,24 @@ test "a network line sets the conditions, and wait runs them" with scenarios {
     expect run_command("script").stdout
       == "phone:\n{save}"
         + "Synced 2 devices. Packets so far: 8 sent, 0 lost, 0 repeated.\nMerged save:\n{save}"
+  })
+}
+
+test "wait runs as many rounds as it says" with scenarios {
+  text = """
+    total minutes
+    device console
+    device phone
+    network loss=0 delay=0 repeat=0
+    phone: offline
+    console: add minutes 5
+    console: save
+    """
+  rounds = each(0, 1, 5)
+
+  // Each round has one offer that nobody answers, and the closing sync takes 8 packets.
+  with_script("{text}\nwait {rounds}", () => {
+    expect run_command("script").stdout.contains("Packets so far: {rounds + 8} sent")
   })
 }
 

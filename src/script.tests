@@ -51,6 +51,7 @@ test complaint {
   "phone: add minutes -1"    => "expected a whole number from 0 to 9223372036854775807, but found '-1'"
   "phone: choose war 0"      => "expected a whole number from 1 to 9223372036854775807, but found '0'"
   "network loss=100"         => "'100' isn't a percentage from 0 to 99"
+  "network loss=all"         => "'all' isn't a percentage from 0 to 99"
   "network lag=1"            => "expected loss, delay or repeat, but found 'lag'"
   "device \u{1b}[2J"         => "it has a control character"
 }

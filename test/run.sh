@@ -22,5 +22,11 @@ code=0
 test "$code" = 2
 grep -qF 'no such file or folder' err
 
+# The answer can't be read, since standard input is a folder.
+code=0
+"$PROGRAM" script < . > out 2> err || code=$?
+test "$code" = 2
+grep -q '^savemerge: ' err
+
 echo 2 | "$PROGRAM" script > out
 test "$(tail -n 1 out)" = '  war      ally=rebels reward=bow'
