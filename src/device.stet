@@ -155,6 +155,11 @@ pub fn Device.play(edit self, play: Play) {
     }
   }
 
+  // A step never replaces a branch that arrived during its session.
+  claim every name: Text {
+    story.is_own_change(@session(name), (old self).session(name), @name)
+  }
+
   // The disk won't take a step for one that was replaced.
   claim if (old self).sessions_know_own_writes() {
     @sessions_know_own_writes() and every name: Text {
@@ -360,6 +365,10 @@ pub fn Device.offers(self, peers: [DeviceName]) -> List<Packet> {
       and identical(offered.value, @saved)
       and revision == @revision
       and packet.from == @name
+  }
+
+  claim every peer in peers {
+    @has_news_for(peer) == any packet in result { packet.to == peer }
   }
 
   waiting = peers.filter(peer => @has_news_for(peer))
