@@ -57,28 +57,50 @@ When the script ends, every device saves, comes online and syncs.
 ## Where things are
 A node's rules are in src/device.stet, and the merge is in src/save.stet and the modules that it
 imports. src/rivals.stet decides when to ask. src/network.stet and src/world.stet are the simulation.
+The rules about all devices together are claims on `World`. Only their proofs use src/ledger.stet,
+src/history.stet and src/receipts.stet.
 
 ## What's proved
 These hold for each device, whatever it's sent:
-- No play, save, crash, sync or choice worsens a saved best score, loses a saved item or lowers what
-  has been counted for any device. A merge gives the better score, and all the items of both sides.
-- An accepted `add` raises the device's own count by exactly that amount. A merge takes the larger of
-  two counts for each device, a total is the sum of those, and only saved counts are sent.
-- A merge keeps each story branch whole, and drops one only if the other side has replaced it. A step
-  takes all the fields that it doesn't set from one branch, or from the opening.
+- No play, save, crash, sync or choice worsens a saved best score, loses a saved item, lowers what has
+  been counted for any device, or changes a branch that it keeps. A merge gives the better score, and
+  all the items of both sides.
+- A score, an item, an amount or a step that's played is noted in its own field and no other. It's
+  only refused if the total would overflow or the story has diverged, and then nothing changes.
+- Saving merges all that was noted into the save, and only what's saved is sent. Neither a sync nor a
+  question disturbs unsaved play, and a sync doesn't change a question that's open.
+- A merge keeps each story branch whole, and drops one only if the other side has replaced it. Playing
+  and choosing never count another device's branch as replaced before it has arrived.
+- A story that has begun always has a branch.
+- A step adds one scene to the whole path of a branch that hasn't been played further, or to the
+  opening, and takes all the fields that it doesn't set from there. One that changes no field adds none.
 - There's a question exactly when two branches end differently and neither has been played further.
   It covers only branches that it lists, earlier points on their way, and ones that end the same.
-- Choosing keeps every branch that the question didn't cover, unless the player's own unsaved steps
-  carried on from it. It keeps unsaved scores, items and counts too.
+- Choosing a listed branch of an open question succeeds, and saves that branch in place of those that
+  the question covered. It keeps every other branch, unless the player's own unsaved steps carried on
+  from it. Every other field, and every other story, is saved as usual.
+
+These hold for any number of devices together, whenever they crash, and whichever packets are lost,
+late, repeated or out of order:
+- Each device's own count is exactly what was added on it and saved before it next crashed. No device
+  ever counts more than that for another.
+- Two different branches of a story are never saved with the same stamp, which is how a merge tells
+  them apart. A session's latest step reaches the disk at its next save or choice, unless it crashes.
+- When a sync ends, the online devices hold the same scores, items, counts and branches.
+- When the closing sync ends, every device's total counts each saved minute exactly once.
+
+The proofs stop at `World`, which is given acts and holds saves. They're about calls that return, so
+they don't rule out a panic or a sync that never ends. They read a save by the same small lookups as
+the code, such as `Save.story` and `Tally.share`.
 
 ## What's only tested
-- That the devices together count each saved minute exactly once, never end up with no branch, and
-  agree after a sync. Random runs with crashes and with lost, late and repeated packets are compared
-  with a model that keeps one diary of all that was saved.
-- That a score, an item or a step that's played reaches the save, and that two different branches never
-  get the same stamp, which is how a merge tells them apart.
+- That a sync ends, which depends on the network's luck, and that nothing panics.
+- That between syncs a device holds exactly what it has heard of, and so that no score or item
+  appears that nobody played. Random runs, with two fields of each kind, are compared with a model that
+  keeps one diary of all that was saved.
 - That the question which a choice answers is the one that was last printed.
-- Reading scripts, the simulated network, what's printed, and the prompt.
+- Reading scripts and turning their lines into acts, what's printed, and the prompt.
+- How often the network loses, delays and repeats packets, and that an offline device is cut off.
 
 A simulated disk write happens whole or not at all, and packets are never corrupted or forged. Each
 branch carries its whole path, so a step or a sync takes longer as a story grows: 10,000 steps take
