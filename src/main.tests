@@ -97,6 +97,38 @@ test "nothing is asked if one device just got further, or both did the same" wit
   })
 }
 
+// The handheld only took the console's first step, so its save is an earlier point on that route.
+test "nothing is asked about a point on either of two routes that met" with scenarios {
+  phone_route = each("cave", "wood", "cave moat bridge")
+  going_on = each(
+    "console: advance quest at=hoard",
+    "laptop: advance quest at=zoo\nlaptop: save\nsync\nconsole: show\nconsole: choose quest 1",
+  )
+  text = """
+    story quest at=gate
+    device console
+    device phone
+    device handheld
+    device laptop
+    handheld: offline
+    laptop: offline
+    handheld: advance quest at=tower
+    console: advance quest at=tower
+    console: advance quest at=lair
+    console: save
+    {phone_route.words().map(place => "phone: advance quest at={place}").join("\n")}
+    phone: advance quest at=lair
+    phone: save
+    sync
+    laptop: online
+    {going_on}
+    """
+  with_script(text, () => {
+    ending = if going_on.contains("choose") { "lair" } else { "hoard" }
+    expect printed(run_command("script")).ends_with("Merged save:\n  quest  at={ending}")
+  })
+}
+
 test "each story is asked about until it's answered or put off" with scenarios {
   text = """
     story war ally=none
