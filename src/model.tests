@@ -8,14 +8,17 @@ import ./scores
 
 type Route = List<List<Text>>
 
+// `visited` has each point on each route that was played into it, including its own end.
+data Trail { route: Route, visited: Set<Route> }
+
 type Entry =
   | score(field: Text, Int)
   | item(Item)
   | amount(total: Text, Int)
-  | branch(story: Text, Route, replaces: Set<Int>)
+  | branch(story: Text, Trail, replaces: Set<Int>)
 
 // `known` is what the device had heard of as it began on the story.
-data Session { known: Set<Int>, route: Route }
+data Session { known: Set<Int>, trail: Trail }
 
 // The sets hold positions in the diary, and the maps are by story.
 data Player {
@@ -23,7 +26,7 @@ data Player {
   heard: Set<Int> = Set(),
   unsaved: Set<Int> = Set(),
   sessions: Map<Text, Session> = Map(),
-  shown: Map<Text, (List<Route>, Set<Int>)> = Map(),
+  shown: Map<Text, (List<Trail>, Set<Int>)> = Map(),
 }
 
 data Model {
@@ -50,16 +53,34 @@ fn Model.live(self, story: Text, heard: Set<Int>) -> Set<Int> {
   written.difference(replaced)
 }
 
+fn Model.trails(self, story: Text, heard: Set<Int>) -> List<Trail> {
+  @live(story, heard).filter_map(at => {
+    if @diary[at] is :branch(_, trail, _) { trail } else { none }
+  })
+}
+
+fn Trail.is_beyond(self, route: Route) -> Bool { @route.size > route.size and @visited.has(route) }
+
+fn leaders(trails: [Trail]) -> List<Trail> {
+  trails.filter(trail => not trails.any(other => other.is_beyond(trail.route)))
+}
+
 // The routes that nobody has gone further along.
 fn Model.leading(self, story: Text, heard: Set<Int>) -> List<Route> {
-  var routes = List<Route>()
-  for at in @live(story, heard) {
-    if @diary[at] is :branch(_, route, _) { routes.push(route) }
-  }
+  leaders(@trails(story, heard)).map(trail => trail.route)
+}
 
-  routes.filter(route => {
-    not routes.any(other => other.size > route.size and other[..route.size] == route)
-  })
+fn joined(route: Route, trails: [Trail]) -> Trail {
+  var visited = Set.of([route])
+  for trail in trails { visited.add_all(trail.visited) }
+  Trail { route, visited }
+}
+
+// Choosing a route keeps the others that end alike, and all that's behind them.
+fn chosen(route: Route, trails: [Trail]) -> Trail {
+  alike = leaders(trails).filter(leader => leader.route.last() == route.last())
+  behind = trails.filter(trail => alike.any(leader => leader.is_beyond(trail.route)))
+  joined(route, alike + behind)
 }
 
 fn endings(routes: [Route]) -> List<List<Text>> {
@@ -119,19 +140,22 @@ fn Model.advance(edit self, who: Int, story: Text, field: Int, value: Text) {
 
     // Where several routes end alike, the model lets the device pick one. `check` has vetted it.
     route = offered_routes(@players[who].device, story).first() else [opening]
-    @players[who].sessions[story] = Session { known: @players[who].heard, route }
+    known = copy @players[who].heard
+    @players[who].sessions[story] = Session { known, trail: joined(route, @trails(story, known)) }
   }
 
   edit player = @players[who]
   player.device.play(play)
   edit session = player.sessions[story]
-  var scene = session.route[session.route.size - 1]
+  edit trail = session.trail
+  var scene = trail.route[trail.route.size - 1]
   if scene[field] == value { return }
   scene[field] = value
-  session.route.push(scene)
-  route = copy session.route
+  trail.route.push(scene)
+  trail.visited.add(trail.route)
+  played = copy trail
   known = session.known.union(player.unsaved)
-  @note(who, :branch(story, route, @live(story, known)))
+  @note(who, :branch(story, played, @live(story, known)))
 }
 
 fn Model.ask(edit self, who: Int, story: Text) {
@@ -141,20 +165,21 @@ fn Model.ask(edit self, who: Int, story: Text) {
   if question is some(asked) {
     routes = asked.rivals.map(rival => rival.path.value)
     expect routes == offered_routes(@players[who].device, story)
-    @players[who].shown[story] = (routes, live)
+    trails = @trails(story, @players[who].heard)
+    @players[who].shown[story] = (routes.map(route => chosen(route, trails)), live)
   } else {
     @players[who].shown.swap_remove(story)
   }
 }
 
 fn Model.choose(edit self, who: Int, story: Text, pick: Int) {
-  (routes, shown) = @players[who].shown.swap_remove(story) else {
+  (listed, shown) = @players[who].shown.swap_remove(story) else {
     expect @players[who].device.choose(story, 0) fails Refusal.not_asked
     return
   }
 
-  @players[who].device.choose(story, pick % routes.size)
-  @note(who, :branch(story, routes[pick % routes.size], shown))
+  @players[who].device.choose(story, pick % listed.size)
+  @note(who, :branch(story, listed[pick % listed.size], shown))
   @end_session(who, true)
 }
 

@@ -12,10 +12,19 @@ spec fn continues(later: Branch, earlier: Branch) -> Bool {
     and every at in 0..earlier.path.size { later.path[at] == earlier.path[at] }
 }
 
-// Some branch of the story carries on from `branch`, and got further.
+// `later` carries on from `earlier`, and got further.
+spec fn overtakes(later: Branch, earlier: Branch) -> Bool {
+  continues(later, earlier) and later.path.size > earlier.path.size
+}
+
 pub spec fn is_overtaken(story: Story, branch: Branch) -> Bool {
-  any _, other in story.branches {
-    continues(other, branch) and other.path.size > branch.path.size
+  any _, other in story.branches { overtakes(other, branch) }
+}
+
+// Whatever is behind `branch`, even if it has yet to arrive, is behind `heir` too.
+spec fn inherits(heir: Branch, branch: Branch) -> Bool {
+  every earlier: Branch {
+    if overtakes(branch, earlier) { overtakes(heir, earlier) }
   }
 }
 
@@ -110,6 +119,17 @@ pub fn ask(story: Story) -> Question? {
   // It lists the rivals just as they're printed, and an answer settles all that's here now.
   claim if result is some(question) {
     question.rivals == of(story) and every stamp, _ in story.branches { question.shown.has(stamp) }
+  }
+
+  // Choosing an ending never makes a rival of an earlier point on any route to it.
+  claim if result is some(question) {
+    every rival in question.rivals {
+      every _, branch in story.branches {
+        if branch.scene() == rival.scene() and not is_overtaken(story, branch) {
+          inherits(rival, branch)
+        }
+      }
+    }
   }
 
   rivals = of(story)
@@ -209,6 +229,14 @@ pub fn advance(edit story: Story, device: DeviceName, opening: Scene, step: Step
   claim if fails { identical(story, old story) }
   claim if succeeds { is_advance(story, old story, device, opening, step) }
   claim is_own_change(story, old story, device)
+
+  // A step never makes a rival of anything that was played before it, whenever that arrives.
+  claim every earlier: Branch {
+    if is_overtaken(old story, earlier) { is_overtaken(story, earlier) }
+  }
+
+  claim identical(story, old story)
+    or every _, was in (old story).branches { is_overtaken(story, was) }
 
   // The fields that the step leaves alone all come from one branch.
   claim every stamp, branch in story.branches {

@@ -122,3 +122,33 @@ test "playing on, and then choosing the other's old branch, on both sides, leave
   here.merge(there)
   expect endings(here) == "cave tower"
 }
+
+type Place = cave | tower | moat
+
+// Every route leaves the gate and ends in the lair.
+fn route_by(places: [Place]) -> Text { "gate {places.map(place => place.name).join(" ")} lair" }
+
+test "no point on a route that was played on or chosen is a rival when it turns up" (
+  first: List<Place>,
+  second: List<Place>,
+  third: List<Place>,
+) {
+  routes = [first, second, third].map(places => route_by(places.first_items(6)))
+  var story = story_of([routes[0], routes[1], routes[2]])
+  is_chosen = each(false, true)
+  if is_chosen {
+    story.write("laptop", branch_of("gate swamp", "laptop"), Set())
+    pick(edit story, "phone", ask(story), "lair")
+  } else {
+    go_to(edit story, "phone", "hoard")
+  }
+
+  for route in routes {
+    places = route.words().list()
+    for count in 1..=places.size {
+      var late = copy story
+      late.write("handheld", branch_of(places[..count].join(" "), "handheld"), Set())
+      expect endings(late) == if is_chosen { "lair" } else { "hoard" }
+    }
+  }
+}
