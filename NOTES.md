@@ -17,6 +17,7 @@
 ## Other rules
 - A total only grows, and each device may add up to 2^63 - 1 to it. More is refused.
 - A session that has unsaved steps in a story stays on its branch, even if a rival arrives meanwhile. A step that changes no field makes no branch, but it does hold the session there.
+- Where several routes end alike, a step or a choice goes on from the longest, or of those the first in the alphabet. An earlier point on any of them is still no rival.
 - Two devices that choose differently before they sync are asked again. If they choose alike, they aren't.
 - If a rejected branch was played further on a device that hadn't heard of the choice, the player is asked again.
 - A crash forgets the question, so it has to be shown again before it's answered.

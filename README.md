@@ -75,7 +75,10 @@ These hold for each device, whatever it's sent:
 - A step adds one scene to the whole path of a branch that hasn't been played further, or to the
   opening, and takes all the fields that it doesn't set from there. One that changes no field adds none.
 - There's a question exactly when two branches end differently and neither has been played further.
-  It covers only branches that it lists, earlier points on their way, and ones that end the same.
+  It covers only branches that it lists, ones that end the same, and ones that were played further.
+- A step remembers every route of the branches that it replaces, and a choice remembers those of the
+  furthest branches that end as the chosen one does. An earlier point on such a route counts as played
+  further, whenever it arrives. Neither remembers a route that didn't lead to where the story is.
 - Choosing a listed branch of an open question succeeds, and saves that branch in place of those that
   the question covered. It keeps every other branch, unless the player's own unsaved steps carried on
   from it. Every other field, and every other story, is saved as usual.

@@ -5,9 +5,14 @@ import ./tally { DeviceName, Tally }
 // A value for each of the story's fields, in the order that they were declared.
 pub type Scene = List<Text>
 
-// The path has every scene that the player went through, from the opening on. It's shared, since
-// branches are copied at every step and every sync.
-pub data Branch { path: Frozen<List<Scene>>, played_on: DeviceName } where not path.is_empty()
+// Every scene that a player went through, from the opening on. It's shared, since branches are
+// copied at every step and every sync.
+pub type Route = Frozen<List<Scene>>
+
+// A step or a choice can take the place of branches that reached a scene by different routes. One
+// of those becomes its path, and the others are kept as side routes.
+pub data Branch { path: Route, played_on: DeviceName, side_routes: List<Route> = [] }
+  where not path.is_empty()
 
 pub fn Branch.scene(self) -> read Scene {
   claim @path.last() == result
