@@ -357,6 +357,13 @@ pub fn Device.has_news_for(self, peer: DeviceName) -> Bool {
   peer != @name and @confirmed_by(peer) < @revision
 }
 
+// One is sent in every round that a peer is away, so it mustn't cost more as the save grows.
+fn Device.offer(self) -> Message {
+  claim never allocates
+
+  :offer(@revision, Frozen.of(@saved))
+}
+
 pub fn Device.offers(self, peers: [DeviceName]) -> List<Packet> {
   // Only what's saved may leave. After a crash, this device would count unsaved minutes and number
   // unsaved branches afresh, and its peers would take the new ones for those that they already had.
@@ -373,7 +380,7 @@ pub fn Device.offers(self, peers: [DeviceName]) -> List<Packet> {
 
   waiting = peers.filter(peer => @has_news_for(peer))
   if waiting.is_empty() { return [] }
-  offer = Message.offer(@revision, Frozen.of(@saved))
+  offer = @offer()
   waiting.map(peer => Packet { from: @name, to: peer, message: offer })
 }
 
