@@ -44,7 +44,7 @@ type Memory {
 // for one of something newer.
 pub type Device {
   pub readonly name: DeviceName,
-  pub readonly saved: Save,
+  pub readonly saved: Frozen<Save>,  // It's shared with the offers that are on their way.
   pub readonly revision: Revision = 0,
   memory: Memory,
 }
@@ -77,7 +77,9 @@ pub spec fn is_later(after: Device, before: Device) -> Bool {
     or (after.revision == before.revision and keeps_progress(before.saved, after.saved))
 }
 
-pub fn Device.new(name: Str) -> Device { Device { name, saved: Save {}, memory: Memory {} } }
+pub fn Device.new(name: Str) -> Device {
+  Device { name, saved: Frozen.of(Save {}), memory: Memory {} }
+}
 
 pub fn Device.has_unsaved(self) -> Bool { @memory.unsaved != Save {} }
 
@@ -215,7 +217,7 @@ pub fn Device.save(edit self) {
 
   if @has_unsaved() { @revision += 1 }
   unsaved = replace(edit @memory.unsaved, Save {})
-  @saved.merge(unsaved)
+  @saved.edit_value(saved => saved.merge(unsaved))
 }
 
 // The device starts again at once.
@@ -313,7 +315,7 @@ pub fn Device.choose(edit self, name: Text, at: Int) {
   @save()
   var chosen = @saved.story(name)
   rivals.choose(edit chosen, @name, question, at)
-  @saved.stories[name] = chosen
+  @saved.edit_value(saved => { saved.stories[name] = chosen })
   @revision += 1
   @memory.questions.swap_remove(name)
 }
@@ -361,7 +363,7 @@ pub fn Device.has_news_for(self, peer: DeviceName) -> Bool {
 fn Device.offer(self) -> Message {
   claim never allocates
 
-  :offer(@revision, Frozen.of(@saved))
+  :offer(@revision, @saved)
 }
 
 pub fn Device.offers(self, peers: [DeviceName]) -> List<Packet> {
@@ -379,9 +381,7 @@ pub fn Device.offers(self, peers: [DeviceName]) -> List<Packet> {
   }
 
   waiting = peers.filter(peer => @has_news_for(peer))
-  if waiting.is_empty() { return [] }
-  offer = @offer()
-  waiting.map(peer => Packet { from: @name, to: peer, message: offer })
+  waiting.map(peer => Packet { from: @name, to: peer, message: @offer() })
 }
 
 // Returns the reply, if there is one.
@@ -413,7 +413,7 @@ pub fn Device.receive(edit self, packet: Packet) -> Packet? {
   match packet.message {
     :offer(revision, offered) => {
       before = @saved
-      @saved.merge(offered.value)
+      @saved.edit_value(saved => saved.merge(offered.value))
       proof save.equal_saves_keep_progress(@saved, before)
 
       // What's new here is passed on, so progress reaches devices that are never online together.
