@@ -121,6 +121,44 @@ pub spec fn keeps_session(after: Device, before: Device) -> Bool {
     }
 }
 
+// What's played is noted in its own field, and in no other.
+spec fn is_played(after: Device, before: Device, play: Play) -> Bool {
+  now = after.memory.unsaved
+  was = before.memory.unsaved
+  notes_score = every field: scores.Field {
+    if play is :score(played, score) and played == field {
+      scores.is_better_of(field.goal, now.scores.get(field), was.scores.get(field), score)
+    } else {
+      now.scores.get(field) == was.scores.get(field)
+    }
+  }
+
+  notes_item = every item: Item {
+    is_collected = play is :collect(collected) and collected == item
+    now.items.has(item) == (is_collected or was.items.has(item))
+  }
+
+  notes_amount = every total: Text {
+    added = if play is :add(name, amount) and name == total { amount } else { 0 }
+    after.own_share(total) == before.own_share(total) + added
+  }
+
+  notes_step = every name: Text {
+    if play is :advance(played, opening, step) and played == name {
+      rivals.is_advance(now.story(name), before.session(name), before.name, opening, step)
+    } else {
+      identical(now.stories.get(name), was.stories.get(name))
+    }
+  }
+
+  identical(after.saved, before.saved)
+    and identical(after.memory.questions, before.memory.questions)
+    and notes_score
+    and notes_item
+    and notes_amount
+    and notes_step
+}
+
 pub fn Device.play(edit self, play: Play) {
   claim match play {
     :add(total, amount) if (old self).own_share(total) + amount > Int.max_value() =>
@@ -130,32 +168,7 @@ pub fn Device.play(edit self, play: Play) {
   }
 
   claim if fails { identical(self, old self) }
-  claim identical(@saved, old @saved)
-  claim identical(@memory.questions, old @memory.questions)
-
-  // What's played is noted in its own field, and in no other.
-  claim every field: scores.Field {
-    now = @memory.unsaved.scores.get(field)
-    was = (old @memory).unsaved.scores.get(field)
-    if play is :score(played, score) and played == field {
-      scores.is_better_of(field.goal, now, was, score)
-    } else {
-      now == was
-    }
-  }
-
-  claim every item: Item {
-    is_collected = play is :collect(collected) and collected == item
-    @memory.unsaved.items.has(item) == (is_collected or (old @memory).unsaved.items.has(item))
-  }
-
-  claim every name: Text {
-    if succeeds and play is :advance(played, opening, step) and played == name {
-      rivals.is_advance(@memory.unsaved.story(name), (old self).session(name), @name, opening, step)
-    } else {
-      identical(@memory.unsaved.stories.get(name), (old @memory).unsaved.stories.get(name))
-    }
-  }
+  claim if succeeds { is_played(self, old self, play) }
 
   // A step never replaces a branch that arrived during its session.
   claim every name: Text {
@@ -169,11 +182,6 @@ pub fn Device.play(edit self, play: Play) {
         (old self).session(name).branches.has(stamp) or @new_branch(name, stamp) == branch
       }
     }
-  }
-
-  claim every total: Text {
-    added = if succeeds and play is :add(name, amount) and name == total { amount } else { 0 }
-    @own_share(total) == (old self).own_share(total) + added
   }
 
   match play {
@@ -192,9 +200,13 @@ pub fn Device.play(edit self, play: Play) {
   }
 }
 
+spec fn is_saved(after: Device, before: Device) -> Bool {
+  save.is_merge(after.saved, before.saved, before.memory.unsaved)
+    and identical(after.memory, Memory { ..before.memory, unsaved: Save {} })
+}
+
 pub fn Device.save(edit self) {
-  claim save.is_merge(@saved, old @saved, old @memory.unsaved)
-  claim identical(@memory, Memory { ..old @memory, unsaved: Save {} })
+  claim is_saved(self, old self)
   claim save.is_own_change(@saved, old @saved, @name)
   claim every total: Text {
     every device: DeviceName {
@@ -220,28 +232,35 @@ pub fn Device.save(edit self) {
   @saved.edit_value(saved => saved.merge(unsaved))
 }
 
+spec fn has_crashed(after: Device, before: Device) -> Bool {
+  identical(after.saved, before.saved) and identical(after.memory, Memory {})
+}
+
 // The device starts again at once.
 pub fn Device.crash(edit self) {
-  claim identical(@saved, old @saved)
-  claim identical(@memory, Memory {})
+  claim has_crashed(self, old self)
 
   @memory = Memory {}
+}
+
+// Only the story's own question has changed.
+spec fn is_asked(after: Device, before: Device, name: Text) -> Bool {
+  identical(after.saved, before.saved)
+    and identical(after.memory.unsaved, before.memory.unsaved)
+    and every other: Text {
+      other == name
+        or identical(after.memory.questions.get(other), before.memory.questions.get(other))
+    }
 }
 
 // Returns the question to show the player, if the saved story has diverged.
 pub fn Device.ask(edit self, name: Text) -> Question? {
   claim (result is not none) == rivals.has_diverged(@saved.story(name))
-  claim identical(@saved, old @saved)
-  claim identical(@memory.unsaved, old @memory.unsaved)
+  claim is_asked(self, old self, name)
 
   // It's the saved story's question, and the one that a choice will answer.
   claim identical(result, rivals.ask(@saved.story(name)))
-  claim every other: Text {
-    identical(
-      @memory.questions.get(other),
-      if other == name { result } else { (old @memory).questions.get(other) },
-    )
-  }
+  claim identical(@memory.questions.get(name), result)
 
   question = rivals.ask(@saved.story(name))
   if question is some(asked) {
@@ -265,6 +284,32 @@ spec fn is_answered(after: Story, before: Device, name: Text, asked: Question, a
   }
 }
 
+// Every other field is saved just as `save` would have it, and other questions stay open.
+spec fn saves_the_rest(after: Device, before: Device, name: Text) -> Bool {
+  keeps_progress(after.saved, before.memory.unsaved)
+    and save.is_merge_but_for(name, after.saved, before.saved, before.memory.unsaved)
+    and identical(after.memory.unsaved, Save {})
+    and every other: Text {
+      identical(
+        after.memory.questions.get(other),
+        if other == name { none } else { before.memory.questions.get(other) },
+      )
+    }
+}
+
+// A branch that wasn't shown stays, unless the player's own unsaved steps carried on from it. So do
+// those steps, which no question has shown.
+spec fn keeps_unshown(after: Story, before: Device, name: Text, asked: Question) -> Bool {
+  (every stamp, branch in before.saved.story(name).branches {
+    asked.shown.has(stamp)
+      or before.memory.unsaved.story(name).has_replaced(stamp)
+      or after.branches.get(stamp) == branch
+  })
+    and every stamp: Stamp {
+      if before.new_branch(name, stamp) is some(branch) { after.branches.get(stamp) == branch }
+    }
+}
+
 // Answers the question that was last shown for a story, and saves.
 pub fn Device.choose(edit self, name: Text, at: Int) {
   claim match (old @memory).questions.get(name) {
@@ -277,35 +322,10 @@ pub fn Device.choose(edit self, name: Text, at: Int) {
   }
 
   claim if fails { identical(self, old self) }
-  claim if succeeds { keeps_progress(@saved, (old @memory).unsaved) }
   claim save.is_own_change(@saved, old @saved, @name)
-
-  // Every other field is saved just as `save` would have it, and other questions stay open.
-  claim if succeeds {
-    save.is_merge_but_for(name, @saved, old @saved, (old @memory).unsaved)
-  }
-
-  claim if succeeds {
-    identical(@memory.unsaved, Save {}) and not @memory.questions.has(name)
-  }
-
-  claim every other: Text {
-    other == name or identical(@memory.questions.get(other), (old @memory).questions.get(other))
-  }
-
-  // A branch that wasn't shown stays, unless the player's own unsaved steps carried on from it.
-  claim every stamp, branch in (old @saved).story(name).branches {
-    was_shown = (old @memory).questions.get(name) is some(asked) and asked.shown.has(stamp)
-    was_shown
-      or (old @memory).unsaved.story(name).has_replaced(stamp)
-      or @saved.story(name).branches.get(stamp) == branch
-  }
-
-  // So do the unsaved steps themselves, which no question has shown.
-  claim every stamp: Stamp {
-    if succeeds and (old self).new_branch(name, stamp) is some(branch) {
-      @saved.story(name).branches.get(stamp) == branch
-    }
+  claim if succeeds { saves_the_rest(self, old self, name) }
+  claim if succeeds and (old @memory).questions.get(name) is some(asked) {
+    keeps_unshown(@saved.story(name), old self, name, asked)
   }
 
   question = @memory.questions.get(name) else fail Refusal.not_asked
@@ -314,7 +334,10 @@ pub fn Device.choose(edit self, name: Text, at: Int) {
   // This has to come first, or the choice could take a stamp that an unsaved step already has.
   @save()
   var chosen = @saved.story(name)
+  prove keeps_unshown(chosen, old self, name, question)
+  prove every stamp in question.shown { (old self).new_branch(name, stamp) is none }
   rivals.choose(edit chosen, @name, question, at)
+  prove keeps_unshown(chosen, old self, name, question)
   @saved.edit_value(saved => { saved.stories[name] = chosen })
   @revision += 1
   @memory.questions.swap_remove(name)
@@ -337,7 +360,33 @@ pub spec fn counts_act(after: Device, before: Device, act: Act) -> Bool {
   }
 }
 
+spec fn Device.refuses(self, act: Act) -> Bool {
+  match act {
+    :play(:add(total, amount)) => @own_share(total) + amount > Int.max_value()
+    :play(:advance(name, _, _)) => rivals.has_diverged(@session(name))
+    :choose(name, at) =>
+      not (@memory.questions.get(name) is some(asked) and 0 <= at < asked.rivals.size)
+    else => false
+  }
+}
+
+// A World only plays through this, so it has to pass on what the methods above guarantee.
 pub fn Device.act(edit self, act: Act) {
+  claim fails == (old self).refuses(act)
+  claim if succeeds {
+    match act {
+      :play(play) => is_played(self, old self, play)
+      :save => is_saved(self, old self)
+      :crash => has_crashed(self, old self)
+      :ask(name) => is_asked(self, old self, name)
+        and identical(@memory.questions.get(name), rivals.ask(@saved.story(name)))
+      :choose(name, at) => (old @memory).questions.get(name) is some(asked)
+        and is_answered(@saved.story(name), old self, name, asked, at)
+        and keeps_unshown(@saved.story(name), old self, name, asked)
+        and saves_the_rest(self, old self, name)
+    }
+  }
+
   claim if fails { identical(self, old self) }
   claim save.is_own_change(@saved, old @saved, @name)
   claim if (old self).sessions_know_own_writes() { @sessions_know_own_writes() }
