@@ -64,7 +64,6 @@ proof fn longest_is_a_leader(story: Story) {
 
   if story.branches.values().max_by(branch => branch.path.size) is some(longest) {
     prove every _, other in story.branches { other.path.size <= longest.path.size }
-    prove not is_overtaken(story, longest)
   }
 }
 

@@ -162,7 +162,8 @@ pub fn World.run_round(edit self) {
   for name in @online() { @offer(name, peers) }
   arrived = @network.arrivals()
   for packet in arrived {
-    invariant every other in arrived { is_truthful(other, @devices) }
+    // What's still to be delivered stays deliverable.
+    invariant every other in arrived { is_genuine(other, @saves) and is_truthful(other, @devices) }
     invariant receipts.moves_on(@devices, old @devices)
 
     if @offline.has(packet.to) { continue }
