@@ -25,11 +25,12 @@ and prints each one:
 
     $ tmp/main examples/road-trip.txt --random 200 --seed 4
 
-It exits with 2 if the options, the script or the input can't be used. It writes no files.
+It exits with 2 if the options, the script or the input can't be used, with 101 if its output can't be
+written, and with 141 if that's a closed pipe. It writes no files.
 
 ## Scripts
-A script declares the game's fields and devices first. Names and values are single words, and `#`
-begins a comment.
+A script declares the game's fields and devices first. Names and values are single words, and a
+word that starts with `#` begins a comment.
 
 | Declaration | How it's merged |
 |-|-|
@@ -61,7 +62,7 @@ The rules about all devices together are claims on `World`. Only their proofs us
 src/history.stet and src/receipts.stet.
 
 ## What's proved
-These hold for each device, whatever it's sent:
+These hold for each device, whatever it's told to do and whatever it's sent:
 - No play, save, crash, sync or choice worsens a saved best score, loses a saved item, lowers what has
   been counted for any device, or changes a branch that it keeps. A merge gives the better score, and
   all the items of both sides.
@@ -78,7 +79,7 @@ These hold for each device, whatever it's sent:
   It covers only branches that it lists, ones that end the same, and ones that were played further.
 - A step remembers every route of the branches that it replaces, and a choice remembers those of the
   furthest branches that end as the chosen one does. An earlier point on such a route counts as played
-  further, whenever it arrives. Neither remembers a route that didn't lead to where the story is.
+  further, whenever it arrives. No route is remembered that didn't lead to where the story is.
 - Choosing a listed branch of an open question succeeds, and saves that branch in place of those that
   the question covered. It keeps every other branch, unless the player's own unsaved steps carried on
   from it. Every other field, and every other story, is saved as usual.
@@ -105,6 +106,10 @@ the code, such as `Save.story` and `Tally.share`.
 - Reading scripts and turning their lines into acts, what's printed, and the prompt.
 - How often the network loses, delays and repeats packets, and that an offline device is cut off.
 
-A simulated disk write happens whole or not at all, and packets are never corrupted or forged. Each
-branch carries its whole path, so a step or a sync takes longer as a story grows: 10,000 steps take
-about 3 seconds in all.
+A simulated disk write happens whole or not at all, and packets are never corrupted or forged.
+
+## How it scales
+Each branch carries its whole path, and a sync merges whole saves. So the time grows with the square
+of a story's steps, with the save's size times the number of syncs, and with the cube of the number of
+devices. Each of these takes 1 to 3 seconds: 10,000 steps in one story, 3,000 items with a sync after
+each, and 100 devices that all diverge. An offer to a device that's away costs the same for any save.

@@ -1,5 +1,5 @@
 // What a player sees of a story, and may do with it. A story can hold several branches without
-// having diverged: one may be an earlier point on another's path, or two may end in the same scene.
+// having diverged: one may be an earlier point on another's way, or two may end in the same scene.
 //
 // Those are folded together here, when the story is read, and not in the merge. If a merge dropped
 // them, two opposite choices could between them drop every branch.
@@ -41,7 +41,7 @@ pub spec fn has_diverged(story: Story) -> Bool {
   }
 }
 
-// Whichever of `rivals` is chosen, `branch` holds nothing that the player hasn't been shown.
+// A player who has been shown `rivals` has no need to see `branch`.
 spec fn is_covered(story: Story, rivals: [Branch], branch: Branch) -> Bool {
   is_overtaken(story, branch) or any rival in rivals { rival.scene() == branch.scene() }
 }

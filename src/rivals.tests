@@ -29,6 +29,25 @@ test "going back to an earlier scene is progress too" {
   expect endings(story_of(["gate cave tower", "gate tower cave"])) == "tower cave"
 }
 
+// These two are open questions in NOTES.md.
+test "a scene that the other branch passed by a different route is a rival" {
+  expect endings(story_of(["gate lair", "gate cave lair hoard"])) == "hoard lair"
+
+  // The steps since two routes met count as following only the one that became the path.
+  var story = story_of(["gate cave lair", "gate tower lair"])
+  for place in ["hoard", "throne"] { go_to(edit story, "phone", place) }
+  (route, expected) = each(("cave", "throne"), ("tower", "throne hoard"))
+  story.write("handheld", branch_of("gate {route} lair hoard", "handheld"), Set())
+  expect endings(story) == expected
+}
+
+test "another device's copy of a rejected route is asked about again" {
+  var story = diverged()
+  pick(edit story, "phone", ask(story), "cave")
+  story.write("handheld", branch_of("gate tower", "handheld"), Set())
+  expect endings(story) == "cave tower"
+}
+
 test "the rivals don't depend on the order in which branches arrived" {
   var first = Story(), second = Story()
   first.write("phone", branch_of("gate cave", "phone"), Set())
