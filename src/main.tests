@@ -129,6 +129,248 @@ test "nothing is asked about a point on either of two routes that met" with scen
   })
 }
 
+fn expect_output(text: Str, expected: Str, input: Str = "") {
+  with_script(text, () => {
+    expect run_command("script", input: input)
+      == CommandResult { exit_code: 0, stdout: "{expected}\n" }
+  })
+}
+
+test "a device that only repeated the steps after two routes met is no rival" with scenarios {
+  text = """
+    story quest at=start
+    device console
+    device phone
+    device handheld
+    handheld: offline
+    console: advance quest at=tower
+    console: advance quest at=lair
+    console: save
+    phone: advance quest at={each("cave", "wood")}
+    phone: advance quest at=lair
+    phone: save
+    sync
+    console: advance quest at=hoard
+    console: advance quest at=home
+    console: save
+    handheld: advance quest at=tower
+    handheld: advance quest at=lair
+    handheld: advance quest at=hoard
+    handheld: save
+    """
+  expected = """
+    Synced 3 devices. Packets so far: 140 sent, 37 lost, 21 repeated.
+    Merged save:
+      quest  at=home
+    """
+  expect_output(text, expected)
+}
+
+test "a device that repeated the steps after two routes met, and went further, leads"
+    with scenarios {
+  text = """
+    story quest at=start
+    device console
+    device phone
+    device handheld
+    handheld: offline
+    console: advance quest at=tower
+    console: advance quest at=lair
+    console: save
+    phone: advance quest at=cave
+    phone: advance quest at=lair
+    phone: save
+    sync
+    console: advance quest at=hoard
+    console: save
+    handheld: advance quest at=tower
+    handheld: advance quest at=lair
+    handheld: advance quest at=hoard
+    handheld: advance quest at=home
+    handheld: save
+    """
+  expected = """
+    Synced 3 devices. Packets so far: 140 sent, 37 lost, 21 repeated.
+    Merged save:
+      quest  at=home
+    """
+  expect_output(text, expected)
+}
+
+test "the same errands in another order are no rival, and don't hold up a step" with scenarios {
+  text = """
+    collection achievements
+    total minutes
+    story war chapter=1 key=no map=no
+    device console
+    device phone
+    console: advance war key=yes
+    console: advance war map=yes
+    console: advance war chapter=2
+    console: add minutes 50
+    console: save
+    phone: advance war map=yes
+    phone: advance war key=yes
+    phone: collect achievements explorer
+    phone: add minutes 20
+    phone: save
+    sync
+    phone: show
+    phone: advance war chapter=3
+    """
+  expected = """
+    phone:
+      achievements  explorer
+      minutes       70 (console 50, phone 20)
+      war           chapter=2 key=yes map=yes
+    Synced 2 devices. Packets so far: 46 sent, 11 lost, 8 repeated.
+    Merged save:
+      achievements  explorer
+      minutes       70 (console 50, phone 20)
+      war           chapter=3 key=yes map=yes
+    """
+  expect_output(text, expected)
+}
+
+test "one step is behind two that set the same fields and played on" with scenarios {
+  text = """
+    story war chapter=1 ally=none reward=none
+    device console
+    device phone
+    phone: advance war ally=crown reward=sword
+    console: advance war ally=crown
+    console: advance war reward=sword
+    console: advance war chapter=2
+    """
+  expected = """
+    Synced 2 devices. Packets so far: 21 sent, 3 lost, 4 repeated.
+    Merged save:
+      war  chapter=2 ally=crown reward=sword
+    """
+  expect_output(text, expected)
+}
+
+test "a branch that took more steps to a scene is still a rival" with scenarios {
+  text = """
+    story quest at=start
+    device console
+    device phone
+    console: advance quest at=lair
+    console: advance quest at=hoard
+    console: advance quest at=home
+    console: save
+    phone: advance quest at=cave
+    phone: advance quest at=lair
+    phone: save
+    """
+  expected = """
+    Synced 2 devices. Packets so far: 21 sent, 3 lost, 4 repeated.
+    Merged save:
+      quest  has diverged:
+        1) at=lair (played on phone)
+        2) at=home (played on console)
+    Which branch of quest do you keep? Type 1 to 2, or just Enter to keep them all for now.
+    """
+  expect_output(text, expected)
+}
+
+test "going back to a scene that both devices passed is asked about" with scenarios {
+  text = """
+    story quest at=start
+    device console
+    device phone
+    console: advance quest at=cave
+    console: advance quest at=lair
+    console: save
+    sync
+    phone: advance quest at=cave
+    phone: save
+    console: advance quest at=hoard
+    console: advance quest at=home
+    console: advance quest at=feast
+    console: save
+    """
+  expected = """
+    Synced 2 devices. Packets so far: 43 sent, 18 lost, 3 repeated.
+    Merged save:
+      quest  has diverged:
+        1) at=cave (played on phone)
+        2) at=feast (played on console)
+    Which branch of quest do you keep? Type 1 to 2, or just Enter to keep them all for now.
+    Synced 2 devices. Packets so far: 53 sent, 22 lost, 4 repeated.
+    Merged save:
+      quest  at=cave
+    """
+  expect_output(text, expected, input: "1\n")
+}
+
+test "a choice remembers the chosen branch's scenes, and not the rejected one's" with scenarios {
+  text = """
+    story quest at=start
+    device console
+    device phone
+    device handheld
+    device tablet
+    handheld: offline
+    tablet: offline
+    console: advance quest at=field
+    console: advance quest at=keep
+    console: advance quest at=throne
+    console: save
+    phone: advance quest at=cave
+    phone: advance quest at=lair
+    phone: advance quest at=hoard
+    phone: save
+    handheld: advance quest at=lair
+    handheld: save
+    tablet: advance quest at=river
+    tablet: advance quest at=keep
+    tablet: save
+    sync
+    console: show
+    console: choose quest 2
+    """
+  expected = """
+    console:
+      quest  has diverged:
+        1) at=hoard (played on phone)
+        2) at=throne (played on console)
+    Synced 4 devices. Packets so far: 220 sent, 62 lost, 46 repeated.
+    Merged save:
+      quest  has diverged:
+        1) at=throne (played on console)
+        2) at=lair (played on handheld)
+    Which branch of quest do you keep? Type 1 to 2, or just Enter to keep them all for now.
+    """
+  expect_output(text, expected)
+}
+
+test "a branch is no rival if it's behind one that's behind a third" with scenarios {
+  text = """
+    story quest at=start
+    device console
+    device phone
+    device handheld
+    handheld: advance quest at=cave
+    handheld: save
+    phone: advance quest at=wood
+    phone: advance quest at=cave
+    phone: advance quest at=lair
+    phone: save
+    console: advance quest at=field
+    console: advance quest at=tower
+    console: advance quest at=lair
+    console: advance quest at=hoard
+    console: save
+    """
+  expected = """
+    Synced 3 devices. Packets so far: 64 sent, 19 lost, 5 repeated.
+    Merged save:
+      quest  at=hoard
+    """
+  expect_output(text, expected)
+}
+
 test "each story is asked about until it's answered or put off" with scenarios {
   text = """
     story war ally=none
