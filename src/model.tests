@@ -8,8 +8,9 @@ import ./scores
 
 type Route = List<List<Text>>
 
-// `visited` has each point on each route that was played into it, including its own end.
-data Trail { route: Route, visited: Set<Route> }
+// `passed` has each scene that it remembers playing on from, with the count of steps to there. Only
+// the route's last scene has a say in what's asked.
+data Trail { route: Route, steps: Int, passed: Set<(List<Text>, Int)> }
 
 type Entry =
   | score(field: Text, Int)
@@ -59,27 +60,30 @@ fn Model.trails(self, story: Text, heard: Set<Int>) -> List<Trail> {
   })
 }
 
-fn Trail.is_beyond(self, route: Route) -> Bool { @route.size > route.size and @visited.has(route) }
-
-fn leaders(trails: [Trail]) -> List<Trail> {
-  trails.filter(trail => not trails.any(other => other.is_beyond(trail.route)))
+fn Trail.is_behind(self, other: Trail) -> Bool {
+  other.passed.any(((scene, steps)) => @route.last() == scene and steps >= @steps)
 }
 
-// The routes that nobody has gone further along.
+fn leaders(trails: [Trail]) -> List<Trail> {
+  trails.filter(trail => not trails.any(other => trail.is_behind(other)))
+}
+
+// The routes of the branches that are behind no other.
 fn Model.leading(self, story: Text, heard: Set<Int>) -> List<Route> {
   leaders(@trails(story, heard)).map(trail => trail.route)
 }
 
 fn joined(route: Route, trails: [Trail]) -> Trail {
-  var visited = Set.of([route])
-  for trail in trails { visited.add_all(trail.visited) }
-  Trail { route, visited }
+  var passed = Set<(List<Text>, Int)>()
+  for trail in trails { passed.add_all(trail.passed) }
+  met = trails.filter(trail => trail.route.last() == route.last())
+  Trail { route, steps: met.map(trail => trail.steps).max() else 0, passed }
 }
 
 // Choosing a route keeps the others that end alike, and all that's behind them.
 fn chosen(route: Route, trails: [Trail]) -> Trail {
   alike = leaders(trails).filter(leader => leader.route.last() == route.last())
-  behind = trails.filter(trail => alike.any(leader => leader.is_beyond(trail.route)))
+  behind = trails.filter(trail => alike.any(leader => trail.is_behind(leader)))
   joined(route, alike + behind)
 }
 
@@ -150,9 +154,10 @@ fn Model.advance(edit self, who: Int, story: Text, field: Int, value: Text) {
   edit trail = session.trail
   var scene = trail.route[trail.route.size - 1]
   if scene[field] == value { return }
+  trail.passed.add((scene, trail.steps))
+  trail.steps += 1
   scene[field] = value
   trail.route.push(scene)
-  trail.visited.add(trail.route)
   played = copy trail
   known = session.known.union(player.unsaved)
   @note(who, :branch(story, played, @live(story, known)))

@@ -1,3 +1,5 @@
+import random
+
 // A branch of a story that has one field, as in "gate cave".
 fn branch_of(places: Str, device: Str) -> Branch {
   Branch { path: Frozen.of(places.words().map(place => [place])), played_on: device }
@@ -168,6 +170,69 @@ test "no point on a route that was played on or chosen is a rival when it turns 
       var late = copy story
       late.write("handheld", branch_of(places[..count].join(" "), "handheld"), Set())
       expect endings(late) == if is_chosen { "lair" } else { "hoard" }
+    }
+  }
+}
+
+test "no repeat of the steps since two routes met is a rival" (
+  first: List<Place>,
+  second: List<Place>,
+) {
+  routes = [first, second].map(places => route_by(places.first_items(6)))
+  var story = story_of([routes[0], routes[1]])
+  for place in ["hoard", "home"] { go_to(edit story, "phone", place) }
+  story.write("handheld", branch_of("{routes[each(0, 1)]} hoard", "handheld"), Set())
+  expect endings(story) == "home"
+}
+
+// Has the devices play, hear from each other and choose at random. Returns each story that any of
+// them held. The seed picks a place or a device by its position, and never by its name.
+fn wander(seed: Int, devices: [Str], places: [Str]) -> List<Story> {
+  var rng = random.new(seed), copies = List.filled(devices.size, Story()), held = List<Story>()
+  for _ in 0..60 {
+    own = rng.below(devices.size)
+    place = places[rng.below(places.size)]
+    question = ask(copies[own])
+    if rng.below(3) == 0 {
+      heard = copies[rng.below(devices.size)]
+      copies[own].merge(heard)
+    } else if question is none {
+      go_to(edit copies[own], devices[own], place)
+    } else if is_listed(copies[own], place) {
+      pick(edit copies[own], devices[own], question, place)
+    }
+
+    held.push(copies[own])
+  }
+
+  held
+}
+
+fn is_listed(story: Story, place: Str) -> Bool { endings(story).words().has(place) }
+
+test "the rivals don't depend on how places or devices are spelled" (seed: Int) {
+  places = ["gate", "cave", "moat", "tower"]
+  respelled = ["gate", "wood", "ditch", "belfry"]
+  stories = wander(seed, ["console", "laptop", "phone"], places)
+  others = wander(seed, ["tv", "pc", "mobile"], respelled)
+  for at, story in stories {
+    expect places.map(place => is_listed(story, place))
+      == respelled.map(place => is_listed(others[at], place))
+  }
+}
+
+test "going back is never undone by a device that passed there before the two parted" (seed: Int) {
+  places = ["gate", "cave", "moat", "tower"]
+  for shared in wander(seed, ["console", "laptop", "phone"], places) {
+    if of(shared).size != 1 { continue }
+    var onward = copy shared
+    for place in ["hoard", "home", "feast"] { go_to(edit onward, "console", place) }
+    for place in places {
+      if is_listed(shared, place) { continue }
+      var back = copy shared
+      go_to(edit back, "phone", place)
+      back.merge(onward)
+      expect is_listed(back, place) and is_listed(back, "feast")
     }
   }
 }
