@@ -1,24 +1,25 @@
 // What a player sees of a story, and may do with it. A story can hold several branches without
-// having diverged: one may be an earlier point on another's way, or two may end in the same scene.
+// having diverged: one may be behind another, or two may end in the same scene.
 //
 // Those are folded together here, when the story is read, and not in the merge. If a merge dropped
 // them, two opposite choices could between them drop every branch.
-import ./story { Branch, Route, Scene, Stamp, Story, is_own_change }
+import ./story { Branch, Scene, Stamp, Story, Visit, is_own_change }
 import ./tally { DeviceName }
 
-spec fn begins_with(route: [Scene], start: [Scene]) -> Bool {
-  start.size <= route.size and every at in 0..start.size { route[at] == start[at] }
+spec fn is_on_path(branch: Branch, visit: Visit) -> Bool {
+  0 <= visit.steps < branch.path.size - 1 and branch.path[visit.steps] == visit.scene
 }
 
-// One of `later`'s routes went through all of `earlier`'s scenes, in the same order.
-spec fn continues(later: Branch, earlier: Branch) -> Bool {
-  begins_with(later.path.value, earlier.path.value)
-    or any route in later.side_routes { begins_with(route.value, earlier.path.value) }
+spec fn remembers(branch: Branch, visit: Visit) -> Bool {
+  is_on_path(branch, visit) or branch.side_visits.has(visit)
 }
 
-// `later` carries on from `earlier`, and got further.
+// `earlier` is behind `later`, which was at its ending, after at least as many steps, and played on
+// from there.
 spec fn overtakes(later: Branch, earlier: Branch) -> Bool {
-  continues(later, earlier) and later.path.size > earlier.path.size
+  any visit: Visit {
+    remembers(later, visit) and visit.scene == earlier.scene() and visit.steps >= earlier.steps()
+  }
 }
 
 pub spec fn is_overtaken(story: Story, branch: Branch) -> Bool {
@@ -32,7 +33,7 @@ spec fn inherits(heir: Branch, branch: Branch) -> Bool {
   }
 }
 
-// Two branches got as far as any did along their paths, and ended in different scenes.
+// Two branches that are behind no other end in different scenes.
 pub spec fn has_diverged(story: Story) -> Bool {
   any _, a in story.branches {
     any _, b in story.branches {
@@ -46,12 +47,21 @@ spec fn is_covered(story: Story, rivals: [Branch], branch: Branch) -> Bool {
   is_overtaken(story, branch) or any rival in rivals { rival.scene() == branch.scene() }
 }
 
-// `branch` ends in `scene`, or was played on to it, and nobody went further.
+// `branch` is, or is behind, one that ends in `scene` and is behind no other.
 spec fn leads_to(story: Story, branch: Branch, scene: Scene) -> Bool {
   any _, leader in story.branches {
     leader.scene() == scene
       and not is_overtaken(story, leader)
       and (leader == branch or overtakes(leader, branch))
+  }
+}
+
+// Of the branches that end as `rival` does and are behind no other, none took more steps.
+spec fn is_longest_like(story: Story, rival: Branch) -> Bool {
+  every _, branch in story.branches {
+    if branch.scene() == rival.scene() and not is_overtaken(story, branch) {
+      branch.path.size <= rival.path.size
+    }
   }
 }
 
@@ -67,18 +77,20 @@ proof fn longest_is_a_leader(story: Story) {
   }
 }
 
-fn starts_with(route: Route, start: Route) -> Bool {
-  claim result == begins_with(route.value, start.value)
-
-  start.size <= route.size and route[..start.size] == start.value
-}
-
 fn is_beyond(later: Branch, earlier: Branch) -> Bool {
   claim result == overtakes(later, earlier)
 
-  later.path.size > earlier.path.size
-    and (starts_with(later.path, earlier.path)
-      or later.side_routes.any(route => starts_with(route, earlier.path)))
+  ending = earlier.scene()
+  steps = earlier.steps()
+  if steps >= later.steps() { return false }
+  for at in steps..later.steps() {
+    if later.path[at] == ending {
+      prove remembers(later, Visit { scene: ending, steps: at })
+      return true
+    }
+  }
+
+  later.side_visits.any(visit => visit.steps >= steps and visit.scene == ending)
 }
 
 // The branches that nobody has gone beyond, in an order that all devices agree on.
@@ -127,13 +139,7 @@ pub fn of(story: Story) -> List<Branch> {
   }
 
   // It's the longest, so that what's played on from it is beyond all the others.
-  claim every rival in result {
-    every _, branch in story.branches {
-      if branch.scene() == rival.scene() and not is_overtaken(story, branch) {
-        branch.path.size <= rival.path.size
-      }
-    }
-  }
+  claim every rival in result { is_longest_like(story, rival) }
 
   proof longest_is_a_leader(story)
   leaders = leaders_of(story)
@@ -165,28 +171,65 @@ pub fn of(story: Story) -> List<Branch> {
   rivals
 }
 
-// Returns `base`, with the routes of `others` beside its own.
-fn joined(base: Branch, others: [Branch]) -> Branch {
-  claim result.path == base.path and result.played_on == base.played_on
-  claim every earlier: Branch {
-    continues(result, earlier)
-      == (continues(base, earlier) or any other in others { continues(other, earlier) })
-  }
-
-  var side_routes = copy base.side_routes
-  for other in others {
-    if not starts_with(base.path, other.path) { side_routes.push_unique(other.path) }
-    for route in other.side_routes { side_routes.push_unique(route) }
-  }
-
-  Branch { ..base, side_routes }
+// `other` remembers `visit`, and not by a step that its path shares with `base`'s.
+spec fn is_side_visit(other: Branch, base: Branch, visit: Visit) -> Bool {
+  other.side_visits.has(visit) or (is_on_path(other, visit) and not is_on_path(base, visit))
 }
 
-// `heir` is `rival`, with no routes but those that led to its ending.
+fn add_side_visits(edit visits: Set<Visit>, other: Branch, base: Branch) {
+  require other.path.size <= base.path.size
+  claim every visit: Visit {
+    visits.has(visit) == ((old visits).has(visit) or is_side_visit(other, base, visit))
+  }
+
+  for steps in 0..other.steps() {
+    invariant every visit: Visit {
+      visits.has(visit)
+        == ((old visits).has(visit)
+          or (visit.steps < steps and is_on_path(other, visit) and not is_on_path(base, visit)))
+    }
+
+    scene = other.path[steps]
+    if scene != base.path[steps] { visits.add(Visit { scene, steps }) }
+  }
+
+  visits.extend(other.side_visits.value)
+}
+
+// Returns `base`, which now remembers all that `others` do as well.
+fn joined(base: Branch, others: [Branch]) -> Branch {
+  proved require every other in others { other.path.size <= base.path.size }
+  claim result.path == base.path and result.played_on == base.played_on
+  claim every visit: Visit {
+    remembers(result, visit)
+      == (remembers(base, visit) or any other in others { remembers(other, visit) })
+  }
+
+  if others.is_empty() { return base }
+
+  // Branches share the visits from before they parted, so a list would double each time they met.
+  var visits = Set.of(base.side_visits.value)
+  for at, other in others {
+    invariant every visit: Visit {
+      visits.has(visit)
+        == (base.side_visits.has(visit)
+          or any done in others[..at] { is_side_visit(done, base, visit) })
+    }
+
+    add_side_visits(edit visits, other, base)
+  }
+
+  // So Branch's `where` can't fail.
+  prove every visit in visits.keys() { visit.steps < base.steps() }
+
+  Branch { ..base, side_visits: Frozen.of(visits.keys()) }
+}
+
+// `heir` is `rival`, and remembers just what the branches that led to its ending do.
 spec fn is_heir(story: Story, heir: Branch, rival: Branch) -> Bool {
-  heir.path == rival.path and heir.played_on == rival.played_on and every earlier: Branch {
-    continues(heir, earlier) == any _, branch in story.branches {
-      leads_to(story, branch, rival.scene()) and continues(branch, earlier)
+  heir.path == rival.path and heir.played_on == rival.played_on and every visit: Visit {
+    remembers(heir, visit) == any _, branch in story.branches {
+      leads_to(story, branch, rival.scene()) and remembers(branch, visit)
     }
   }
 }
@@ -194,7 +237,8 @@ spec fn is_heir(story: Story, heir: Branch, rival: Branch) -> Bool {
 // The branch that choosing `rival` saves.
 fn heir_of(story: Story, rival: Branch) -> Branch {
   require story.branches.values().has(rival)
-  claim if not is_overtaken(story, rival) { is_heir(story, result, rival) }
+  proved require not is_overtaken(story, rival) and is_longest_like(story, rival)
+  claim is_heir(story, result, rival)
 
   alike = leaders_of(story).filter(leader => leader.scene() == rival.scene())
   behind = story.branches.values().filter(branch => alike.any(leader => is_beyond(leader, branch)))
@@ -292,20 +336,25 @@ spec fn is_played_on(
   }
 }
 
-// A step never makes a rival of anything that was played before it, whenever that arrives. Nor does
-// it hide a rival, by counting a route as played that wasn't.
-spec fn keeps_routes(after: Story, before: Story, opening: Scene) -> Bool {
-  if identical(after, before) { return true }
-  (every _, was in before.branches { is_overtaken(after, was) }) and every earlier: Branch {
-    was_played = if before.branches.is_empty() {
-      begins_with([opening], earlier.path.value)
-    } else {
-      any _, was in before.branches { continues(was, earlier) }
-    }
+spec fn is_end_of(path: [Scene], visit: Visit) -> Bool {
+  path.last() == visit.scene and visit.steps == path.size - 1
+}
 
-    (if is_overtaken(before, earlier) { is_overtaken(after, earlier) })
-      and if is_overtaken(after, earlier) { was_played }
-  }
+// A step never makes a rival of anything that was played before it, whenever that arrives. Nor does
+// it hide a rival: it remembers the scene at the end of `path`, what the branches that it replaces
+// did, and nothing else. The count goes on from the longest of those.
+spec fn keeps_visits(after: Story, before: Story, path: [Scene]) -> Bool {
+  if identical(after, before) { return true }
+  (every _, was in before.branches { is_overtaken(after, was) and was.path.size <= path.size })
+    and (every earlier: Branch {
+      if is_overtaken(before, earlier) { is_overtaken(after, earlier) }
+    })
+    and every _, played in after.branches {
+      every visit: Visit {
+        remembers(played, visit)
+          == (is_end_of(path, visit) or any _, was in before.branches { remembers(was, visit) })
+      }
+    }
 }
 
 // The step was played from a branch that nobody had gone beyond, or from the opening.
@@ -316,10 +365,41 @@ pub spec fn is_advance(
   opening: Scene,
   step: Step,
 ) -> Bool {
-  if not keeps_routes(after, before, opening) { return false }
-  if before.branches.is_empty() { return is_played_on(after, before, device, [opening], step) }
+  if before.branches.is_empty() {
+    return is_played_on(after, before, device, [opening], step)
+      and keeps_visits(after, before, [opening])
+  }
+
   any _, base in before.branches {
-    not is_overtaken(before, base) and is_played_on(after, before, device, base.path.value, step)
+    not is_overtaken(before, base)
+      and is_played_on(after, before, device, base.path.value, step)
+      and keeps_visits(after, before, base.path.value)
+  }
+}
+
+// No branch of `story` had made `visit`, or got far enough to.
+spec fn is_since(story: Story, visit: Visit) -> Bool {
+  every _, was in story.branches { not remembers(was, visit) and visit.steps > was.steps() }
+}
+
+// A step, even one back to an earlier scene, is never behind another branch for anything that was
+// played before it. That branch has to have been there since, after more steps than any had then.
+pub proof fn going_back_is_kept(
+  after: Story,
+  before: Story,
+  device: DeviceName,
+  opening: Scene,
+  step: Step,
+) {
+  require is_advance(after, before, device, opening, step) and not identical(after, before)
+  claim every _, played in after.branches {
+    every other: Branch {
+      if overtakes(other, played) {
+        any visit: Visit {
+          remembers(other, visit) and visit.scene == played.scene() and is_since(before, visit)
+        }
+      }
+    }
   }
 }
 
@@ -327,9 +407,10 @@ pub spec fn is_advance(
 fn play_on(edit story: Story, device: DeviceName, base: Branch, step: Step) {
   claim is_played_on(story, old story, device, base.path.value, step)
   claim is_own_change(story, old story, device)
-  claim identical(story, old story) or every earlier: Branch {
-    is_overtaken(story, earlier)
-      == (continues(base, earlier) and earlier.path.size <= base.path.size)
+  claim identical(story, old story) or every _, played in story.branches {
+    overtakes(played, base) and every visit: Visit {
+      remembers(played, visit) == (remembers(base, visit) or is_end_of(base.path.value, visit))
+    }
   }
 
   scene = base.scene()
@@ -340,10 +421,11 @@ fn play_on(edit story: Story, device: DeviceName, base: Branch, step: Step) {
   var path = copy base.path.value
   path.push(next)
   played = Branch { ..base, path: Frozen.of(path), played_on: device }
-  prove every earlier: Branch {
-    overtakes(played, earlier) == (continues(base, earlier) and earlier.path.size <= base.path.size)
+  prove every visit: Visit {
+    remembers(played, visit) == (remembers(base, visit) or is_end_of(base.path.value, visit))
   }
 
+  prove remembers(played, Visit { scene, steps: base.steps() })
   story.write(device, played, Set.of(story.branches.keys()))
 }
 
@@ -373,12 +455,8 @@ pub fn advance(edit story: Story, device: DeviceName, opening: Scene, step: Step
     [only] => {
       others = story.branches.values().filter(branch => branch != only)
       base = joined(only, others)
-      prove every earlier: Branch {
-        continues(base, earlier) == any _, was in story.branches { continues(was, earlier) }
-      }
-
-      prove every _, was in story.branches {
-        continues(base, was) and was.path.size <= base.path.size
+      prove every visit: Visit {
+        remembers(base, visit) == any _, was in story.branches { remembers(was, visit) }
       }
 
       play_on(edit story, device, base, step)

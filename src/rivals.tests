@@ -31,16 +31,39 @@ test "going back to an earlier scene is progress too" {
   expect endings(story_of(["gate cave tower", "gate tower cave"])) == "tower cave"
 }
 
-// These two are open questions in NOTES.md.
-test "a scene that the other branch passed by a different route is a rival" {
-  expect endings(story_of(["gate lair", "gate cave lair hoard"])) == "hoard lair"
+test "a scene that the other branch passed is a rival only if it took more steps to reach" {
+  expect endings(story_of(["gate lair", "gate cave lair hoard"])) == "hoard"
+  expect endings(story_of(["gate moat lair", "gate cave lair hoard"])) == "hoard"
+  expect endings(story_of(["gate moat pit lair", "gate cave lair hoard home"])) == "home lair"
 
-  // The steps since two routes met count as following only the one that became the path.
+  // If it passed there twice, the later time counts.
+  expect endings(story_of(["gate moat pit lair", "gate lair cave lair hoard"])) == "hoard"
+
   var story = story_of(["gate cave lair", "gate tower lair"])
   for place in ["hoard", "throne"] { go_to(edit story, "phone", place) }
-  (route, expected) = each(("cave", "throne"), ("tower", "throne hoard"))
-  story.write("handheld", branch_of("gate {route} lair hoard", "handheld"), Set())
-  expect endings(story) == expected
+  story.write("handheld", branch_of("gate {each("cave", "tower")} lair hoard", "handheld"), Set())
+  expect endings(story) == "throne"
+}
+
+// The first branch is behind the second, and that's behind the third. See NOTES.md's open
+// questions.
+test "a step remembers a whole chain of branches, and a choice just those behind the chosen one" {
+  var story = story_of(["gate moat cave", "gate wood cave lair", "gate field keep lair hoard"])
+  is_chosen = each(false, true)
+  if is_chosen {
+    story.write("laptop", branch_of("gate swamp", "laptop"), Set())
+    pick(edit story, "phone", ask(story), "hoard")
+  }
+
+  go_to(edit story, "phone", "home")
+  for place in ["moat", "wood"] { story.write(place, branch_of("gate {place}", place), Set()) }
+  expect endings(story) == if is_chosen { "home moat" } else { "home" }
+}
+
+test "a branch that's only behind a rejected one goes with it" {
+  var story = story_of(["gate lair", "gate cave lair hoard", "gate tower"])
+  pick(edit story, "phone", ask(story), "tower")
+  expect endings(story) == "tower"
 }
 
 test "another device's copy of a rejected route is asked about again" {

@@ -9,10 +9,18 @@ pub type Scene = List<Text>
 // copied at every step and every sync.
 pub type Route = Frozen<List<Scene>>
 
-// A step or a choice can take the place of branches that reached a scene by different routes. One
-// of those becomes its path, and the others are kept as side routes.
-pub data Branch { path: Route, played_on: DeviceName, side_routes: List<Route> = [] }
-  where not path.is_empty()
+// A scene that was played on from, and how many steps it had taken to get there.
+pub data Visit { scene: Scene, steps: Int }
+
+// A step or a choice can take the place of branches that came by different routes. One of those
+// becomes its path, and the others' visits that aren't on it are kept as side visits.
+pub data Branch {
+  path: Route,
+  played_on: DeviceName,
+  side_visits: Frozen<List<Visit>> = Frozen.of([]),
+} where not path.is_empty() and every visit in side_visits.value { visit.steps < path.size - 1 }
+
+pub fn Branch.steps(self) -> Int { @path.size - 1 }
 
 pub fn Branch.scene(self) -> read Scene {
   claim @path.last() == result
