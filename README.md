@@ -55,6 +55,16 @@ word that starts with `#` begins a comment.
 
 When the script ends, every device saves, comes online and syncs.
 
+## When it asks
+A branch is *behind* another if the other was at its ending, after at least as many steps, and played on
+from there. Such a branch is no rival, so you can do the same errands in a different order on two
+devices, go further on one, and not be asked. A story has diverged when two branches that are behind no
+other end differently. NOTES.md says how steps are counted, and what a step or a choice remembers.
+
+This has a limit. A branch that took more steps to reach a scene than the other did is still a rival,
+since you may have gone back there on purpose. So you're asked to choose between "cave, lair" and
+"lair, hoard, home".
+
 ## Where things are
 A node's rules are in src/device.stet, and the merge is in src/save.stet and the modules that it
 imports. src/rivals.stet decides when to ask. src/network.stet and src/world.stet are the simulation.
@@ -73,13 +83,16 @@ These hold for each device, whatever it's told to do and whatever it's sent:
 - A merge keeps each story branch whole, and drops one only if the other side has replaced it. Playing
   and choosing never count another device's branch as replaced before it has arrived.
 - A story that has begun always has a branch.
-- A step adds one scene to the whole path of a branch that hasn't been played further, or to the
-  opening, and takes all the fields that it doesn't set from there. One that changes no field adds none.
-- There's a question exactly when two branches end differently and neither has been played further.
-  It covers only branches that it lists, ones that end the same, and ones that were played further.
-- A step remembers every route of the branches that it replaces, and a choice remembers those of the
-  furthest branches that end as the chosen one does. An earlier point on such a route counts as played
-  further, whenever it arrives. No route is remembered that didn't lead to where the story is.
+- A step adds one scene to the whole path of a longest branch, or to the opening, and takes all the
+  fields that it doesn't set from there. One that changes no field adds none.
+- There's a question exactly when two branches that are behind no other end differently. It lists no
+  branch that's behind another. It covers only branches that it lists, ones that end the same, and ones
+  that are behind another.
+- A step remembers the scene that it was played from, and all that the branches it replaces did, each
+  with its count of steps. A choice remembers those of the branches that end as the chosen one does and
+  are behind no other, and of the branches behind these. Neither remembers anything else.
+- A step back to an earlier scene is only behind a branch that played on from there after more steps
+  than any that the step replaced had taken. So nothing that was played before the step can undo it.
 - Choosing a listed branch of an open question succeeds, and saves that branch in place of those that
   the question covered. It keeps every other branch, unless the player's own unsaved steps carried on
   from it. Every other field, and every other story, is saved as usual.
@@ -102,6 +115,8 @@ the code, such as `Save.story` and `Tally.share`.
 - That between syncs a device holds exactly what it has heard of, and so that no score or item
   appears that nobody played. Random runs, with two fields of each kind, are compared with a model that
   keeps one diary of all that was saved.
+- That a whole game has the same rivals however its values and devices are spelled, and the order and
+  labels of the rivals.
 - That the question which a choice answers is the one that was last printed.
 - Reading scripts and turning their lines into acts, what's printed, and the prompt.
 - How often the network loses, delays and repeats packets, and that an offline device is cut off.
@@ -112,4 +127,5 @@ A simulated disk write happens whole or not at all, and packets are never corrup
 Each branch carries its whole path, and a sync merges whole saves. So the time grows with the square
 of a story's steps, with the save's size times the number of syncs, and with the cube of the number of
 devices. Each of these takes 1 to 3 seconds: 10,000 steps in one story, 3,000 items with a sync after
-each, and 100 devices that all diverge. An offer to a device that's away costs the same for any save.
+each, and 100 devices that all diverge. A story whose routes part and meet 200 times takes 0.1 seconds,
+and 5,000 times about 15. An offer to a device that's away costs the same for any save.
