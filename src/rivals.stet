@@ -421,10 +421,6 @@ fn play_on(edit story: Story, device: DeviceName, base: Branch, step: Step) {
   var path = copy base.path.value
   path.push(next)
   played = Branch { ..base, path: Frozen.of(path), played_on: device }
-  prove every visit: Visit {
-    remembers(played, visit) == (remembers(base, visit) or is_end_of(base.path.value, visit))
-  }
-
   prove remembers(played, Visit { scene, steps: base.steps() })
   story.write(device, played, Set.of(story.branches.keys()))
 }
@@ -460,6 +456,14 @@ pub fn advance(edit story: Story, device: DeviceName, opening: Scene, step: Step
       }
 
       play_on(edit story, device, base, step)
+
+      // Each branch ended as `only` does, or was behind one whose visits the step remembers.
+      prove identical(story, old story) or every _, played in story.branches {
+        every _, was in (old story).branches { inherits(played, was) and overtakes(played, was) }
+      }
+
+      // `only` is the branch that `is_advance` asks for.
+      prove keeps_visits(story, old story, only.path.value)
     }
     else => fail Diverged {}
   }
