@@ -1,8 +1,7 @@
 # Notes
 
 ## Open questions about the spec
-- **Does a choice remember a whole chain of branches?** One branch can be behind a second, and that behind the chosen one, while the first isn't itself behind the chosen one. Here the choice remembers only the second's scenes, so a late save that stopped earlier on the first's way is asked about. The alternative is to follow the chain, which asks less.
-- **Has the player been shown a branch that's only behind a rejected one?** Here, yes, if it was in the save when the question was asked, so it goes with the rejected one. The alternative is to keep it, which would bring a second question straight after the choice.
+- **Is a step that changes no field an "unsaved step" when a wallet is judged?** Here, yes, since it holds the session on its branch. So until the device saves, it can't spend what a branch that synced in meanwhile pays. The alternative is to count the saved story until a field really changes.
 
 ## Rules that must always hold
 1. My best scores never get worse.
@@ -13,12 +12,16 @@
 6. I'm asked to choose only where my story has truly diverged, and never about a branch that's only behind another. Whether I'm asked never depends on how values or devices are spelled.
 7. Once my devices have synced, they all hold the same save, whatever crashed and whatever the network did.
 8. If I go back to an earlier scene, that's never undone unasked just because another device passed that scene before the two parted.
+9. Every coin that I saved earning or spending counts exactly once, and a story pays me from one branch only.
+10. I never pay twice for an item, or pay without having it. Choosing a branch never takes back what I bought.
+11. No `spend` or `buy` takes the balance that its device knows below zero.
 
 ## Other rules
 - A branch is behind another if the other was at its ending, after at least as many steps, and played on from there. An ending is the values of all of the story's fields. Steps are counted from the opening, and neither a choice nor a step that changes nothing counts.
 - A branch that's behind any other is no rival, even if that other is itself behind a third. A story has diverged when two branches that are behind no other end differently.
 - Where routes have met, the count goes on from the longest. A step remembers every scene that the branches it replaces played on from, with its count of steps.
-- A choice remembers those scenes for the branches that end as the chosen one does and are behind no other, and for the branches behind these. Nothing else of a rejected branch is remembered.
+- A choice remembers those scenes for the branches that end as the chosen one does and are behind no other, and for the branches directly behind these. It follows no chain, and nothing else of a rejected branch is remembered.
+- A branch that was in the save when the question was asked, and is only behind a rejected one, goes with it.
 - Rivals are listed in the alphabetical order of their routes. Where several routes end alike, the longest, or of those the first in the alphabet, gives the label, and is the route that a step or a choice goes on from.
 - If a rejected branch was played further on a device that hadn't heard of the choice, the player is asked again, unless the rule on being behind leaves just one ending.
 - Another device's own copy of a rejected route is asked about again, if it arrives after the choice.
@@ -28,6 +31,14 @@
 - A minute is recorded when its device saves. A crash loses what was played since the last save, and no other device ever sees that.
 - There's no limit on a game's size.
 - A total only grows, and each device may add up to 2^63 - 1 to it. More is refused.
+- A wallet's opening counts once for the player, however many devices there are. A wallet never brings a question.
+- An item that was bought on several devices is charged once: to the first declared of the wallets used, at the lowest price paid from it. Collecting it free elsewhere refunds nothing.
+- A story pays what its ending's fields say, or its opening's if it hasn't begun. While it has diverged, each wallet counts the least that any listed branch pays it in all, so two wallets may go by different branches. A step may lower a paying field, and is never refused for that.
+- Devices that spend the same coins apart keep all that they bought. The balance stays below zero until earnings cover it.
+- A device judges a `spend` or a `buy` by its save, with whatever has synced in, and its unsaved play. A story with unsaved steps counts by the branch that its session is on.
+- The first refusal that applies is reported: the item is already owned, whether bought or collected; the wallet doesn't hold enough; the device's `earn`s, or its `spend`s, in that wallet would pass 2^63 - 1. Prices don't count toward that limit.
+- A wallet's opening and an N are read like any other number, so `+7` and `007` will do. Only a paying field has to be in plain digits. If its opening value isn't, the mistake is reported at the `pays` line.
+- `--random` only spends what its device can afford, and only buys what it doesn't have.
 - A crash forgets the question, so it has to be shown again before it's answered.
 - A refused line is reported and changes nothing. The script goes on, and the exit code is still 0.
 - A mistake in a script is reported before any of it runs.
