@@ -6,16 +6,28 @@
 // To sync, a device offers its whole save to each peer, over and over, until that peer confirms it.
 // Merging an offer twice, or late, does no harm, so the network needn't promise anything.
 import ./rivals { Question }
-import ./save { Item, Save, keeps_progress }
+import ./save { Item, Save, Total, keeps_progress }
 import ./scores
 import ./story { Branch, Scene, Stamp, Story }
 import ./tally { Count, DeviceName, Tally }
+import ./wallet { Wallet, WalletId }
 
 pub type Play =
   | score(scores.Field, Int)
   | collect(Item)
   | add(total: Text, amount: Count)
   | advance(story: Text, opening: Scene, step: rivals.Step)
+  | earn(WalletId, amount: Count)
+  | spend(Wallet, amount: Count)
+
+pub spec fn Play.adds_to(self, total: Total) -> Int {
+  match self {
+    :add(name, amount) if total == :field(name) => amount
+    :earn(id, amount) if total == :earned(id) => amount
+    :spend(wallet, amount) if total == :spent(wallet.id) => amount
+    else => 0
+  }
+}
 
 // All that can happen on a device, apart from a sync.
 pub type Act = play(Play) | save | crash | ask(story: Text) | choose(story: Text, at: Int)
@@ -25,6 +37,7 @@ pub table Refusal | message: Str {
   diverged        | "that story has diverged, so a branch has to be chosen first"
   not_asked       | "no choice has been shown for that story"
   no_such_branch  | "no branch with that number was shown"
+  not_enough      | "that wallet doesn't hold enough"
 }
 
 // Counts the changes to one device's disk.
@@ -84,8 +97,18 @@ pub fn Device.new(name: Str) -> Device {
 pub fn Device.has_unsaved(self) -> Bool { @memory.unsaved != Save {} }
 
 // All that was added to a total on this device, whether or not it's saved yet.
-pub fn Device.own_share(self, total: Text) -> Count {
+pub fn Device.own_share(self, total: Total) -> Count {
   max(@saved.share(total, @name), @memory.unsaved.share(total, @name))
+}
+
+// What the other devices are known to have added to a total, and all that this one has.
+fn Device.known_sum(self, total: Total) -> i128 {
+  @saved.sum(total) - @saved.share(total, @name) + @own_share(total)
+}
+
+// Counts the save, with whatever has synced in, and the unsaved play.
+pub fn Device.balance(self, wallet: Wallet) -> i128 {
+  wallet.opening + @known_sum(:earned(wallet.id)) - @known_sum(:spent(wallet.id))
 }
 
 // The copy of a story that the next step is played on.
@@ -138,9 +161,8 @@ spec fn is_played(after: Device, before: Device, play: Play) -> Bool {
     now.items.has(item) == (is_collected or was.items.has(item))
   }
 
-  notes_amount = every total: Text {
-    added = if play is :add(name, amount) and name == total { amount } else { 0 }
-    after.own_share(total) == before.own_share(total) + added
+  notes_amount = every total: Total {
+    after.own_share(total) == before.own_share(total) + play.adds_to(total)
   }
 
   notes_step = every name: Text {
@@ -159,12 +181,32 @@ spec fn is_played(after: Device, before: Device, play: Play) -> Bool {
     and notes_step
 }
 
+spec fn Device.overflows(self, total: Total, amount: Count) -> Bool {
+  @own_share(total) + amount > Int.max_value()
+}
+
+// The first reason that applies.
+spec fn Device.refusal(self, play: Play) -> Refusal? {
+  match play {
+    :spend(wallet, amount) if amount > @balance(wallet) => :not_enough
+    :spend(wallet, amount) if @overflows(:spent(wallet.id), amount) => :too_large
+    :earn(id, amount) if @overflows(:earned(id), amount) => :too_large
+    :add(name, amount) if @overflows(:field(name), amount) => :too_large
+    :advance(name, _, _) if rivals.has_diverged(@session(name)) => :diverged
+    else => none
+  }
+}
+
+fn Device.add(edit self, total: Total, amount: Count) {
+  share = @own_share(total).checked_add(amount) else fail Refusal.too_large
+  @memory.unsaved.totals.get_or_insert(total, Tally()).raise(@name, share)
+}
+
 pub fn Device.play(edit self, play: Play) {
-  claim match play {
-    :add(total, amount) if (old self).own_share(total) + amount > Int.max_value() =>
-      fails Refusal.too_large
-    :advance(name, _, _) if rivals.has_diverged((old self).session(name)) => fails Refusal.diverged
-    else => succeeds
+  claim if (old self).refusal(play) is some(reason) {
+    fails Refusal(given) and given == reason
+  } else {
+    succeeds
   }
 
   claim if fails { identical(self, old self) }
@@ -187,15 +229,17 @@ pub fn Device.play(edit self, play: Play) {
   match play {
     :score(field, score) => @memory.unsaved.scores.record(field, score)
     :collect(item) => @memory.unsaved.items.add(item)
-    :add(total, amount) => {
-      share = @own_share(total).checked_add(amount) else fail Refusal.too_large
-      @memory.unsaved.totals.get_or_insert(total, Tally()).raise(@name, share)
-    }
+    :add(name, amount) => @add(:field(name), amount)
     :advance(name, opening, step) => {
       // A session stays on the branch that it began on, whatever has reached the disk since.
       var playing = copy @memory.unsaved.stories.get(name) else @saved.story(name)
       rivals.advance(edit playing, @name, opening, step) catch _ { fail Refusal.diverged }
       @memory.unsaved.stories[name] = playing
+    }
+    :earn(id, amount) => @add(:earned(id), amount)
+    :spend(wallet, amount) => {
+      if amount > @balance(wallet) { fail Refusal.not_enough }
+      @add(:spent(wallet.id), amount)
     }
   }
 }
@@ -208,7 +252,7 @@ spec fn is_saved(after: Device, before: Device) -> Bool {
 pub fn Device.save(edit self) {
   claim is_saved(self, old self)
   claim save.is_own_change(@saved, old @saved, @name)
-  claim every total: Text {
+  claim every total: Total {
     every device: DeviceName {
       @saved.share(total, device)
         == if device == @name {
@@ -345,15 +389,14 @@ pub fn Device.choose(edit self, name: Text, at: Int) {
 
 // What `act` does to the device's own share of each total, in memory and on the disk.
 pub spec fn counts_act(after: Device, before: Device, act: Act) -> Bool {
-  after.name == before.name and every total: Text {
+  after.name == before.name and every total: Total {
     played = before.own_share(total)
     saved = before.saved.share(total, before.name)
     now_played = after.own_share(total)
     now_saved = after.saved.share(total, after.name)
     match act {
-      :play(:add(name, amount)) if name == total =>
-        now_played == played + amount and now_saved == saved
-      :play(_) | :ask(_) => now_played == played and now_saved == saved
+      :play(play) => now_played == played + play.adds_to(total) and now_saved == saved
+      :ask(_) => now_played == played and now_saved == saved
       :save | :choose(_, _) => now_played == played and now_saved == played
       :crash => now_played == saved and now_saved == saved
     }
@@ -362,8 +405,7 @@ pub spec fn counts_act(after: Device, before: Device, act: Act) -> Bool {
 
 spec fn Device.refuses(self, act: Act) -> Bool {
   match act {
-    :play(:add(total, amount)) => @own_share(total) + amount > Int.max_value()
-    :play(:advance(name, _, _)) => rivals.has_diverged(@session(name))
+    :play(play) => @refusal(play) is not none
     :choose(name, at) =>
       not (@memory.questions.get(name) is some(asked) and 0 <= at < asked.rivals.size)
     else => false

@@ -37,7 +37,7 @@ test "a crash loses what wasn't saved, and nothing else" {
   phone.play(minutes(1))
   phone.save()
   phone.save()
-  expect phone.saved.sum("minutes") == 16
+  expect phone.saved.sum(:field("minutes")) == 16
   expect endings(phone) == "cave"
 }
 
@@ -120,7 +120,7 @@ test "a save is offered until it's confirmed, and again after a crash" {
   expect phone.offers(["phone", "console"]).is_empty()
   phone.crash()
   console.hear_from(phone)
-  expect console.saved.sum("minutes") == 10
+  expect console.saved.sum(:field("minutes")) == 10
 }
 
 test "a late confirmation doesn't hold back a newer save" {
@@ -131,12 +131,34 @@ test "a late confirmation doesn't hold back a newer save" {
   phone.save()
   _ = phone.receive(late)
   console.hear_from(phone)
-  expect console.saved.sum("minutes") == 15
+  expect console.saved.sum(:field("minutes")) == 15
 }
 
 test "unsaved minutes aren't offered" {
   var phone = after("phone", [minutes(10)]), console = Device("console")
   phone.play(minutes(100))
   console.hear_from(phone)
-  expect console.saved.sum("minutes") == 10
+  expect console.saved.sum(:field("minutes")) == 10
+}
+
+const coins = Wallet { id: 0, opening: 100 }
+
+test "a device may spend what has synced in and what it hasn't saved, and no more" {
+  var phone = after("phone", [:spend(coins, 30)])
+  phone.play(:earn(coins.id, 5))
+  phone.hear_from(after("console", [:earn(coins.id, 50), :spend(coins, 10)]))
+  expect phone.play(:spend(coins, 116)) fails Refusal.not_enough
+  phone.play(:spend(coins, 115))
+  expect phone.balance(coins) == 0
+  phone.crash()
+  expect phone.balance(coins) == 110
+}
+
+test "a device's earnings and spendings each have a limit, which is tested after the balance" {
+  most = Int.max_value()
+  var phone = after("phone", [:earn(coins.id, most), :spend(coins, most)])
+  expect phone.play(:earn(coins.id, 1)) fails Refusal.too_large
+  expect phone.play(:spend(coins, 101)) fails Refusal.not_enough
+  expect phone.play(:spend(coins, 100)) fails Refusal.too_large
+  expect not phone.has_unsaved()
 }

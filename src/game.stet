@@ -1,12 +1,13 @@
 // The fields that a developer declares for a game.
 import ./scores { Goal }
 import ./story { Scene }
+import ./wallet { Wallet }
 
 // The linked fields of one story, and the value that each has before it's played.
 pub data Plot { fields: List<Text>, opening: Scene }
   where not fields.is_empty() and fields.size == opening.size
 
-pub type Kind = best(Goal) | collection | total | story(Plot)
+pub type Kind = best(Goal) | collection | total | story(Plot) | wallet(Wallet)
 
 // By name, in the order that they were declared.
 pub type Game = Map<Text, Kind>

@@ -24,6 +24,7 @@ fn play_action(edit rng: random.Rng, game: Game, device: Device) -> Text {
     :collection => "collect {name} item-{rng.below(30)}"
     :total => "add {name} {1 + rng.below(60)}"
     :story(plot) => story_action(edit rng, device, name, plot)
+    :wallet(_) => "earn {name} {1 + rng.below(100)}"
   }
 }
 

@@ -628,3 +628,42 @@ test "a game needs a device, but no fields" with scenarios {
     expect run_command("script --random -1").exit_code == 2
   })
 }
+
+test "coins that were saved count once, and the opening once for the player" with scenarios {
+  text = """
+    wallet coins 100
+    total minutes
+    device console
+    device phone
+    console: earn coins 50
+    console: spend coins 151
+    console: spend coins 120
+    console: add minutes 30
+    console: save
+    phone: earn coins 20
+    phone: save
+    phone: earn coins 500
+    phone: spend coins 7
+    phone: show
+    phone: crash
+    sync
+    phone: show
+    phone: spend coins 51
+    phone: spend coins 50
+    """
+  expected = """
+    Line 6 was refused: that wallet doesn't hold enough.
+    phone (without its unsaved progress):
+      coins    120 (earned 120, spent 0)
+      minutes  0
+    phone:
+      coins    50 (earned 170, spent 120)
+      minutes  30 (console 30)
+    Line 18 was refused: that wallet doesn't hold enough.
+    Synced 2 devices. Packets so far: 46 sent, 11 lost, 8 repeated.
+    Merged save:
+      coins    0 (earned 170, spent 170)
+      minutes  30 (console 30)
+    """
+  expect_output(text, expected)
+}

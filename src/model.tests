@@ -114,7 +114,7 @@ fn Model.check(self, player: Player) {
 
     expect saved.scores.get(scores.Field { name, goal: :highest }) == played.max()
     expect saved.scores.get(scores.Field { name, goal: :lowest }) == played.min()
-    expect saved.sum(name) == sum
+    expect saved.sum(:field(name)) == sum
 
     routes = offered_routes(player.device, name)
     expect endings(routes) == @endings(name, player.heard)

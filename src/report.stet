@@ -4,6 +4,7 @@ import ./rivals
 import ./save { Save }
 import ./scores
 import ./story { Branch, Scene }
+import ./wallet { Wallet }
 
 fn scene_text(plot: Plot, scene: Scene) -> Text {
   List.filled_by(scene.size, at => "{plot.fields[at]}={scene[at]}").join(" ")
@@ -20,10 +21,16 @@ pub fn choices(plot: Plot, branches: [Branch]) -> Text {
 }
 
 fn total_text(save: Save, name: Text) -> Text {
-  counted = save.totals.get(name) else return "0"
+  counted = save.totals.get(:field(name)) else return "0"
   if counted.shares.is_empty() { return "0" }
   shares = counted.shares.keys().sorted().map(device => "{device} {counted.share(device)}")
-  "{save.sum(name)} ({shares.join(", ")})"
+  "{save.sum(:field(name))} ({shares.join(", ")})"
+}
+
+fn wallet_text(save: Save, wallet: Wallet) -> Text {
+  earned = wallet.earned(save)
+  spent = wallet.spent(save)
+  "{earned - spent} (earned {earned}, spent {spent})"
 }
 
 fn field_text(save: Save, name: Text, kind: Kind) -> Text {
@@ -39,6 +46,7 @@ fn field_text(save: Save, name: Text, kind: Kind) -> Text {
       [only] => scene_text(plot, only.scene())
       several => "has diverged:\n{choices(plot, several)}"
     }
+    :wallet(wallet) => wallet_text(save, wallet)
   }
 }
 

@@ -2,22 +2,26 @@
 import ./scores { Scores }
 import ./story { Stamp, Story }
 import ./tally { Count, DeviceName, Tally }
+import ./wallet { WalletId }
 
 pub data Item { collection: Text, name: Text }
+
+// What devices count up, each in its own share: a `total` field, or one side of a wallet.
+pub type Total = field(Text) | earned(WalletId) | spent(WalletId)
 
 // A field that nobody has played yet is missing.
 pub data Save {
   scores: Scores = Scores(),
   items: Set<Item> = Set(),
-  totals: Map<Text, Tally> = Map(),
+  totals: Map<Total, Tally> = Map(),
   stories: Map<Text, Story> = Map(),
 }
 
-pub fn Save.share(self, total: Text, device: DeviceName) -> Count {
+pub fn Save.share(self, total: Total, device: DeviceName) -> Count {
   if @totals.get(total) is some(counted) { counted.share(device) } else { 0 }
 }
 
-pub fn Save.sum(self, total: Text) -> i128 {
+pub fn Save.sum(self, total: Total) -> i128 {
   if @totals.get(total) is some(counted) { counted.sum() } else { 0 }
 }
 
@@ -30,7 +34,7 @@ pub spec fn keeps_progress(later: Save, earlier: Save) -> Bool {
     scores.is_no_worse(field.goal, later.scores.get(field), earlier.scores.get(field))
   })
     and (every item in earlier.items { later.items.has(item) })
-    and (every total: Text {
+    and (every total: Total {
       every device: DeviceName { later.share(total, device) >= earlier.share(total, device) }
     })
     and every name: Text { story.keeps_history(later.story(name), earlier.story(name)) }
@@ -47,7 +51,7 @@ pub proof fn equal_saves_keep_progress(a: Save, b: Save) {
   claim if a == b { keeps_progress(b, a) }
 
   if a == b {
-    prove every total: Text { a.totals.get(total) == b.totals.get(total) }
+    prove every total: Total { a.totals.get(total) == b.totals.get(total) }
     prove every name: Text { a.stories.get(name) == b.stories.get(name) }
     prove every name: Text { story.keeps_history(b.story(name), a.story(name)) }
   }
@@ -57,7 +61,7 @@ pub proof fn equal_saves_keep_progress(a: Save, b: Save) {
 pub spec fn is_same(a: Save, b: Save) -> Bool {
   (every field: scores.Field { a.scores.get(field) == b.scores.get(field) })
     and (every item: Item { a.items.has(item) == b.items.has(item) })
-    and (every total: Text {
+    and (every total: Total {
       every device: DeviceName { a.share(total, device) == b.share(total, device) }
     })
     and every name: Text {
@@ -78,7 +82,7 @@ pub spec fn stamps_agree(a: Save, b: Save) -> Bool {
 
 // `disk` has all that `other` says that `author` has counted and written.
 pub spec fn is_up_to_date(disk: Save, other: Save, author: DeviceName) -> Bool {
-  (every total: Text { other.share(total, author) <= disk.share(total, author) })
+  (every total: Total { other.share(total, author) <= disk.share(total, author) })
     and every name: Text {
       every stamp: Stamp {
         if stamp.device == author and other.story(name).has_seen(stamp) {
@@ -91,7 +95,7 @@ pub spec fn is_up_to_date(disk: Save, other: Save, author: DeviceName) -> Bool {
 // What `device` may do to a save by itself. Only a sync brings other devices' counts and writes.
 pub spec fn is_own_change(after: Save, before: Save, device: DeviceName) -> Bool {
   keeps_progress(after, before)
-    and (every total: Text {
+    and (every total: Total {
       every other: DeviceName {
         other == device or after.share(total, other) == before.share(total, other)
       }
@@ -107,7 +111,7 @@ spec fn is_combined(merged: Save, a: Save, b: Save) -> Bool {
     and (every item: Item {
       merged.items.has(item) == (a.items.has(item) or b.items.has(item))
     })
-    and (every total: Text {
+    and (every total: Total {
       every device: DeviceName {
         merged.share(total, device) == max(a.share(total, device), b.share(total, device))
       }
@@ -138,15 +142,15 @@ pub fn Save.merge(edit self, other: Save) {
   merge_stories(edit @stories, other.stories)
 }
 
-spec fn tally_in(totals: Map<Text, Tally>, name: Text) -> Tally { totals.get(name) else Tally() }
+spec fn tally_in(totals: Map<Total, Tally>, name: Total) -> Tally { totals.get(name) else Tally() }
 
-fn merge_totals(edit totals: Map<Text, Tally>, others: Map<Text, Tally>) {
-  claim every name: Text {
+fn merge_totals(edit totals: Map<Total, Tally>, others: Map<Total, Tally>) {
+  claim every name: Total {
     tally.is_merge(tally_in(totals, name), tally_in(old totals, name), tally_in(others, name))
   }
 
   for name, other in others {
-    invariant every key: Text {
+    invariant every key: Total {
       if others.has(key) and not _rest.has(key) {
         tally.is_merge(tally_in(totals, key), tally_in(old totals, key), tally_in(others, key))
       } else {

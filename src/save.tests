@@ -6,7 +6,7 @@ fn played(device: Str, score: Int, badge: Str, minutes: Count, scene: List<Text>
   var save = Save {}
   save.scores.record(points, score)
   save.items.add(Item { collection: "badges", name: badge })
-  save.totals.get_or_insert("minutes", Tally()).raise(device, minutes)
+  save.totals.get_or_insert(:field("minutes"), Tally()).raise(device, minutes)
   branch = story.Branch { path: Frozen.of([scene]), played_on: device }
   save.stories.get_or_insert("war", Story()).write(device, branch, Set())
   save
@@ -20,13 +20,13 @@ test "each kind of field is merged in its own way" {
 
   expect save.scores.get(points) == 900
   expect save.items.map(item => item.name).sorted() == ["knight", "outlaw"]
-  expect save.sum("minutes") == 85
+  expect save.sum(:field("minutes")) == 85
   expect rivals.of(save.story("war")).map(rival => rival.scene().join(" "))
     == ["crown sword", "rebels bow"]
 }
 
 test "fields that nobody has played are empty" {
   save = played("phone", 700, "outlaw", 25, ["rebels", "bow"])
-  expect save.sum("coins") == 0
+  expect save.sum(:field("coins")) == 0
   expect save.story("romance") == Story()
 }

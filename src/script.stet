@@ -7,6 +7,7 @@ import ./rivals
 import ./save { Item }
 import ./scores { Goal }
 import ./tally { Count, DeviceName }
+import ./wallet { Wallet }
 
 pub type Action =
   | play(Play)
@@ -81,6 +82,11 @@ fn Script.plot(self, name: Str) -> Plot {
   plot
 }
 
+fn Script.wallet(self, name: Str) -> Wallet {
+  :wallet(wallet) = @kind(name) else fail mistake("'{name}' isn't a wallet")
+  wallet
+}
+
 fn Script.parse_advance(self, name: Str, words: [Str]) -> Play {
   plot = @plot(name)
   var step: rivals.Step = Map()
@@ -107,6 +113,8 @@ fn Script.parse_action(self, words: [Str]) -> Action {
       :play(:add(name, parse_int(amount, 0)))
     }
     ["advance", name, _, ..] => :play(@parse_advance(name, words[2..]))
+    ["earn", name, amount] => :play(:earn(@wallet(name).id, parse_int(amount, 1)))
+    ["spend", name, amount] => :play(:spend(@wallet(name), parse_int(amount, 1)))
     ["choose", name, number] => {
       _ = @plot(name)
       :choose(name, parse_int(number, 1) - 1)
@@ -118,6 +126,7 @@ fn Script.parse_action(self, words: [Str]) -> Action {
     ["show"] => :show
     else => fail mistake(
       "expected score FIELD N, collect FIELD ITEM, add FIELD N, advance STORY NAME=VALUE..., "
+        + "earn WALLET N, spend WALLET N, "
         + "choose STORY N, save, crash, offline, online or show"
     )
   }
@@ -151,6 +160,8 @@ fn Script.parse_line(edit self, words: [Str]) -> Event? {
       settings = parse_settings(words[2..])
       @declare(name, :story(Plot { fields: settings.keys(), opening: settings.values() }))
     }
+    ["wallet", name, opening] =>
+      @declare(name, :wallet(Wallet { id: @game.size, opening: parse_int(opening, 0) }))
     ["device", name] => @add_device(name)
     ["network", _, ..] => {
       @change_conditions(words[1..])
@@ -161,6 +172,7 @@ fn Script.parse_line(edit self, words: [Str]) -> Event? {
     [first, ..] => {
       name = first.strip_suffix(":") else fail mistake(
         "expected best NAME highest|lowest, collection NAME, total NAME, story NAME NAME=VALUE..., "
+          + "wallet NAME OPENING, "
           + "device NAME, network NAME=PERCENT..., wait N, sync or DEVICE: ACTION"
       )
       if not @devices.has(name) { fail mistake("no device is called '{name}'") }

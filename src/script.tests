@@ -3,6 +3,7 @@ const declarations = """
   collection badges
   total minutes
   story war ally=none reward=stick
+  wallet gold 10
   device phone
 
   """
@@ -54,6 +55,21 @@ test complaint {
   "network loss=all"         => "'all' isn't a percentage from 0 to 99"
   "network lag=1"            => "expected loss, delay or repeat, but found 'lag'"
   "device \u{1b}[2J"         => "it has a control character"
+}
+
+test "a wallet's lines have to keep their form" {
+  from_0 = "expected a whole number from 0 to 9223372036854775807"
+  from_1 = "expected a whole number from 1 to 9223372036854775807"
+  too_large = "9223372036854775808"
+  expect complaint("wallet gems 0\nphone: earn gems 9223372036854775807") == "accepted"
+  expect complaint("wallet gems {each("-1", "lots", too_large)}").starts_with(from_0)
+  expect complaint("wallet lap 5") == "the field 'lap' is already declared"
+  expect complaint("sync\nwallet gems 5") == "fields have to be declared before anything happens"
+  expect complaint("phone: add gold 1") == "'gold' isn't a total"
+
+  verb = each("earn", "spend")
+  expect complaint("phone: {verb} gold {each("0", "-1", too_large)}").starts_with(from_1)
+  expect complaint("phone: {verb} minutes 1") == "'minutes' isn't a wallet"
 }
 
 test "a mistake says where it is" {

@@ -4,7 +4,7 @@ import ./history { Devices, disk_of }
 import ./ledger { Entry, has_recorded_all, pending, recorded }
 import ./network { Conditions, Network }
 import ./receipts { is_truthful }
-import ./save { Save }
+import ./save { Save, Total }
 import ./tally { DeviceName }
 
 // Other modules can't replace a device or make up a packet, so the rules here cover every run.
@@ -33,7 +33,7 @@ pub type World {
   claim every packet in @network.in_flight { is_truthful(packet, @devices) }
 
 spec fn counts_its_own(device: Device, entries: [Entry]) -> Bool {
-  every total: Text {
+  every total: Total {
     saved = recorded(entries, device.name, total)
     device.saved.share(total, device.name) == saved
       and device.own_share(total) == saved + pending(entries, device.name, total)
@@ -41,12 +41,12 @@ spec fn counts_its_own(device: Device, entries: [Entry]) -> Bool {
 }
 
 // All that was added to a total, and saved, on any device.
-pub spec fn World.all_recorded(self, total: Text) -> Int {
+pub spec fn World.all_recorded(self, total: Total) -> Int {
   @devices.keys().sum(author => recorded(@ledger, author, total))
 }
 
 // No device ever counts a minute twice, or one that wasn't saved.
-pub proof fn never_overcounts(world: World, name: DeviceName, author: DeviceName, total: Text) {
+pub proof fn never_overcounts(world: World, name: DeviceName, author: DeviceName, total: Total) {
   claim disk_of(world.devices, name).share(total, author)
     <= if world.devices.has(author) { recorded(world.ledger, author, total) } else { 0 }
 }
@@ -135,7 +135,7 @@ fn World.deliver(edit self, packet: Packet) {
 
   if @devices[packet.to].receive(packet) is some(reply) { @network.send(reply) }
   proof receipts.stay_true(@devices, old @devices)
-  prove every total: Text {
+  prove every total: Total {
     @devices[packet.to].saved.share(total, packet.to)
       == (old @devices)[packet.to].saved.share(total, packet.to)
   }
@@ -195,7 +195,7 @@ pub proof fn synced_devices_agree(world: World, a: DeviceName, b: DeviceName) {
 }
 
 // Once they have all synced, each device's total has every saved minute, exactly once.
-pub proof fn synced_total_is_exact(world: World, name: DeviceName, total: Text) {
+pub proof fn synced_total_is_exact(world: World, name: DeviceName, total: Total) {
   require world.is_synced() and world.offline.is_empty() and world.devices.has(name)
   claim disk_of(world.devices, name).sum(total) == world.all_recorded(total)
 
@@ -236,7 +236,7 @@ fn World.save_all(edit self) {
   names = @devices.keys()
   for at, name in names {
     invariant every other: DeviceName {
-      every total: Text {
+      every total: Total {
         ledger.played(@ledger, other, total) == ledger.played(old @ledger, other, total)
       }
     }
@@ -259,7 +259,7 @@ pub fn World.sync_all(edit self) {
   }
 
   claim every name, device in @devices {
-    every total: Text { device.saved.sum(total) == @all_recorded(total) }
+    every total: Total { device.saved.sum(total) == @all_recorded(total) }
   } by {
     synced_total_is_exact(self, name, total)
   }

@@ -4,7 +4,7 @@ fn World.play_for(edit self, name: Str, minutes: tally.Count) {
 }
 
 fn World.minutes(self) -> Text {
-  @devices.map((_, device) => "{device.saved.sum("minutes")}").join(" ")
+  @devices.map((_, device) => "{device.saved.sum(:field("minutes"))}").join(" ")
 }
 
 test "progress is relayed between devices that are never online together" (seed: Int) {
