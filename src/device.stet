@@ -5,8 +5,9 @@
 //
 // To sync, a device offers its whole save to each peer, over and over, until that peer confirms it.
 // Merging an offer twice, or late, does no harm, so the network needn't promise anything.
+import ./inventory { Item, Payment }
 import ./rivals { Question }
-import ./save { Item, Save, Total, keeps_progress }
+import ./save { Save, Total, keeps_progress }
 import ./scores
 import ./story { Branch, Scene, Stamp, Story }
 import ./tally { Count, DeviceName, Tally }
@@ -19,6 +20,7 @@ pub type Play =
   | advance(story: Text, opening: Scene, step: rivals.Step)
   | earn(WalletId, amount: Count)
   | spend(Wallet, amount: Count)
+  | buy(Wallet, price: Count, Item)
 
 pub spec fn Play.adds_to(self, total: Total) -> Int {
   match self {
@@ -37,6 +39,7 @@ pub table Refusal | message: Str {
   diverged        | "that story has diverged, so a branch has to be chosen first"
   not_asked       | "no choice has been shown for that story"
   no_such_branch  | "no branch with that number was shown"
+  already_owned   | "that item is already owned"
   not_enough      | "that wallet doesn't hold enough"
 }
 
@@ -108,7 +111,13 @@ fn Device.known_sum(self, total: Total) -> i128 {
 
 // Counts the save, with whatever has synced in, and the unsaved play.
 pub fn Device.balance(self, wallet: Wallet) -> i128 {
-  wallet.opening + @known_sum(:earned(wallet.id)) - @known_sum(:spent(wallet.id))
+  earned = wallet.opening + @known_sum(:earned(wallet.id))
+  prices = @saved.inventory.charged_with(@memory.unsaved.inventory, wallet.id)
+  earned - @known_sum(:spent(wallet.id)) - prices
+}
+
+pub fn Device.owns(self, item: Item) -> Bool {
+  @saved.inventory.has(item) or @memory.unsaved.inventory.has(item)
 }
 
 // The copy of a story that the next step is played on.
@@ -157,8 +166,16 @@ spec fn is_played(after: Device, before: Device, play: Play) -> Bool {
   }
 
   notes_item = every item: Item {
-    is_collected = play is :collect(collected) and collected == item
-    now.items.has(item) == (is_collected or was.items.has(item))
+    is_collected = (play is :collect(collected) | :buy(_, _, collected)) and collected == item
+    now.inventory.has(item) == (is_collected or was.inventory.has(item))
+  }
+
+  notes_payment = every item: Item {
+    if play is :buy(wallet, price, bought) and bought == item {
+      now.payment(item) == Payment { wallet: wallet.id, price }
+    } else {
+      now.payment(item) == was.payment(item)
+    }
   }
 
   notes_amount = every total: Total {
@@ -177,6 +194,7 @@ spec fn is_played(after: Device, before: Device, play: Play) -> Bool {
     and identical(after.memory.questions, before.memory.questions)
     and notes_score
     and notes_item
+    and notes_payment
     and notes_amount
     and notes_step
 }
@@ -188,7 +206,8 @@ spec fn Device.overflows(self, total: Total, amount: Count) -> Bool {
 // The first reason that applies.
 spec fn Device.refusal(self, play: Play) -> Refusal? {
   match play {
-    :spend(wallet, amount) if amount > @balance(wallet) => :not_enough
+    :buy(_, _, item) if @owns(item) => :already_owned
+    :spend(wallet, amount) | :buy(wallet, amount, _) if amount > @balance(wallet) => :not_enough
     :spend(wallet, amount) if @overflows(:spent(wallet.id), amount) => :too_large
     :earn(id, amount) if @overflows(:earned(id), amount) => :too_large
     :add(name, amount) if @overflows(:field(name), amount) => :too_large
@@ -228,7 +247,7 @@ pub fn Device.play(edit self, play: Play) {
 
   match play {
     :score(field, score) => @memory.unsaved.scores.record(field, score)
-    :collect(item) => @memory.unsaved.items.add(item)
+    :collect(item) => @memory.unsaved.inventory.collect(item)
     :add(name, amount) => @add(:field(name), amount)
     :advance(name, opening, step) => {
       // A session stays on the branch that it began on, whatever has reached the disk since.
@@ -240,6 +259,11 @@ pub fn Device.play(edit self, play: Play) {
     :spend(wallet, amount) => {
       if amount > @balance(wallet) { fail Refusal.not_enough }
       @add(:spent(wallet.id), amount)
+    }
+    :buy(wallet, price, item) => {
+      if @owns(item) { fail Refusal.already_owned }
+      if price > @balance(wallet) { fail Refusal.not_enough }
+      @memory.unsaved.inventory.buy(item, Payment { wallet: wallet.id, price })
     }
   }
 }

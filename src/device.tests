@@ -84,7 +84,7 @@ test "a choice survives a crash, along with what was collected before it" {
   phone.choose("quest", 1)
   phone.crash()
   expect endings(phone) == "tower"
-  expect phone.saved.items.has(badge)
+  expect phone.saved.inventory.has(badge)
 }
 
 test "a choice keeps steps that were unsaved, and so weren't shown" {
@@ -161,4 +161,38 @@ test "a device's earnings and spendings each have a limit, which is tested after
   expect phone.play(:spend(coins, 101)) fails Refusal.not_enough
   expect phone.play(:spend(coins, 100)) fails Refusal.too_large
   expect not phone.has_unsaved()
+}
+
+const gems = Wallet { id: 1, opening: 10 }
+const sword = Item { collection: "gear", name: "sword" }
+
+test "an item that's owned is refused before its price is looked at" {
+  var phone = Device("phone")
+  phone.hear_from(after("console", [each(Play.collect(sword), Play.buy(gems, 1, sword))]))
+  expect phone.play(:buy(coins, 101, sword)) fails Refusal.already_owned
+  expect not phone.has_unsaved()
+}
+
+test "an unsaved purchase and one that syncs in are charged once" {
+  (own, arrived, left) = each(
+    (Play.buy(coins, 60, sword), Play.buy(coins, 45, sword), (55, 10)),
+    (Play.buy(coins, 45, sword), Play.buy(coins, 60, sword), (55, 10)),
+    (Play.buy(coins, 60, sword), Play.buy(coins, 60, sword), (40, 10)),
+    (Play.buy(coins, 60, sword), Play.buy(gems, 3, sword), (40, 10)),
+    (Play.buy(gems, 3, sword), Play.buy(coins, 60, sword), (40, 10)),
+    (Play.buy(gems, 3, sword), Play.collect(sword), (100, 7)),
+  )
+  var phone = Device("phone")
+  phone.play(own)
+  phone.hear_from(after("console", [arrived]))
+  expect phone.balance(coins) == left.0 and phone.balance(gems) == left.1
+  phone.save()
+  expect phone.balance(coins) == left.0 and phone.balance(gems) == left.1
+}
+
+test "prices don't count toward the limit on spending" {
+  most = Int.max_value()
+  var phone = after("phone", [:earn(coins.id, most), :spend(coins, most)])
+  phone.play(:buy(coins, 100, sword))
+  expect phone.balance(coins) == 0
 }

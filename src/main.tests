@@ -667,3 +667,113 @@ test "coins that were saved count once, and the opening once for the player" wit
     """
   expect_output(text, expected)
 }
+
+test "an item is charged once, at its lowest price, and lost with its price" with scenarios {
+  text = """
+    wallet coins 100
+    collection gear
+    device console
+    device phone
+    console: earn coins 10
+    console: buy coins 60 gear sword
+    console: buy coins 60 gear sword
+    console: collect gear cape
+    console: buy coins 5 gear cape
+    console: save
+    console: buy coins 30 gear shield
+    console: crash
+    console: show
+    phone: earn coins 5
+    phone: buy coins 45 gear sword
+    phone: buy coins 25 gear cape
+    phone: buy coins 36 gear boots
+    phone: save
+    """
+  expected = """
+    Line 7 was refused: that item is already owned.
+    Line 9 was refused: that item is already owned.
+    console:
+      coins  50 (earned 110, spent 60)
+      gear   cape, sword
+    Line 17 was refused: that wallet doesn't hold enough.
+    Synced 2 devices. Packets so far: 21 sent, 3 lost, 4 repeated.
+    Merged save:
+      coins  45 (earned 115, spent 70)
+      gear   cape, sword
+    """
+  expect_output(text, expected)
+}
+
+test "coins spent twice apart leave a debt, and all that was bought" with scenarios {
+  text = """
+    wallet coins 100
+    collection gear
+    device console
+    device phone
+    device cloud
+    phone: offline
+    console: buy coins 80 gear sword
+    console: spend coins 10
+    console: save
+    sync
+    phone: buy coins 70 gear bow
+    phone: spend coins 5
+    phone: save
+    console: offline
+    phone: online
+    sync
+    phone: show
+    phone: spend coins 1
+    phone: earn coins 70
+    phone: buy coins 6 gear map
+    phone: buy coins 5 gear map
+    """
+  expected = """
+    phone:
+      coins  -65 (earned 100, spent 165)
+      gear   bow, sword
+    Line 18 was refused: that wallet doesn't hold enough.
+    Line 20 was refused: that wallet doesn't hold enough.
+    Synced 3 devices. Packets so far: 133 sent, 41 lost, 20 repeated.
+    Merged save:
+      coins  0 (earned 170, spent 170)
+      gear   bow, map, sword
+    """
+  expect_output(text, expected)
+}
+
+test "an item is charged to the first wallet declared, and sums are exact" with scenarios {
+  text = """
+    wallet coins 100
+    wallet gems 9223372036854775807
+    collection gear
+    device console
+    device phone
+    device handheld
+    console: buy gems 3 gear sword
+    console: earn gems 9223372036854775807
+    console: earn gems 1
+    console: save
+    console: show
+    phone: buy coins 60 gear sword
+    phone: spend gems 2
+    phone: save
+    handheld: buy coins 50 gear sword
+    handheld: buy gems 4 gear cape
+    handheld: earn gems 10
+    handheld: save
+    """
+  expected = """
+    Line 9 was refused: that total is too large to add to.
+    console:
+      coins  100 (earned 100, spent 0)
+      gems   18446744073709551611 (earned 18446744073709551614, spent 3)
+      gear   sword
+    Synced 3 devices. Packets so far: 64 sent, 19 lost, 5 repeated.
+    Merged save:
+      coins  50 (earned 100, spent 50)
+      gems   18446744073709551618 (earned 18446744073709551624, spent 6)
+      gear   cape, sword
+    """
+  expect_output(text, expected)
+}

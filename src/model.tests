@@ -2,8 +2,8 @@
 // saved, and notes which entries each device has heard of. The test itself is the network.
 import random
 import ./device { Device, Packet, Refusal }
+import ./inventory { Item }
 import ./rivals
-import ./save { Item }
 import ./scores
 
 type Route = List<List<Text>>
@@ -104,7 +104,7 @@ fn offered_routes(device: Device, story: Text) -> List<Route> {
 fn Model.check(self, player: Player) {
   saved = player.device.saved
   items = player.heard.filter_map(at => if @diary[at] is :item(item) { item } else { none })
-  expect saved.items == Set.of(items)
+  expect saved.inventory.items == Set.of(items)
   for name in fields {
     var played = List<Int>(), sum = 0
     for at in player.heard {

@@ -37,7 +37,8 @@ fn field_text(save: Save, name: Text, kind: Kind) -> Text {
   match kind {
     :best(goal) => save.scores.get(scores.Field { name, goal }).map(best => "{best}") else "-"
     :collection => {
-      names = save.items.keys().filter(item => item.collection == name).map(item => item.name)
+      items = save.inventory.items.keys().filter(item => item.collection == name)
+      names = items.map(item => item.name)
       if names.is_empty() { "-" } else { names.sorted().join(", ") }
     }
     :total => total_text(save, name)

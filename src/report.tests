@@ -1,4 +1,5 @@
 import ./device { Device }
+import ./inventory { Item }
 import ./tally
 
 const war = Plot { fields: ["ally", "reward"], opening: ["none", "stick"] }
@@ -15,7 +16,7 @@ fn sample() -> Game {
 fn played(name: Str, lap: Int, badge: Str, minutes: tally.Count, ally: Str) -> Save {
   var device = Device(name)
   device.play(:score(scores.Field { name: "lap", goal: :lowest }, lap))
-  device.play(:collect(save.Item { collection: "badges", name: badge }))
+  device.play(:collect(Item { collection: "badges", name: badge }))
   device.play(:add("minutes", minutes))
   device.play(:advance("war", war.opening, Map.of_pairs([(0, ally)])))
   device.save()

@@ -1,10 +1,9 @@
 // A saved game, and how two copies of it are merged, field by field.
+import ./inventory { Inventory, Item }
 import ./scores { Scores }
 import ./story { Stamp, Story }
 import ./tally { Count, DeviceName, Tally }
 import ./wallet { WalletId }
-
-pub data Item { collection: Text, name: Text }
 
 // What devices count up, each in its own share: a `total` field, or one side of a wallet.
 pub type Total = field(Text) | earned(WalletId) | spent(WalletId)
@@ -12,7 +11,7 @@ pub type Total = field(Text) | earned(WalletId) | spent(WalletId)
 // A field that nobody has played yet is missing.
 pub data Save {
   scores: Scores = Scores(),
-  items: Set<Item> = Set(),
+  inventory: Inventory = Inventory(),
   totals: Map<Total, Tally> = Map(),
   stories: Map<Text, Story> = Map(),
 }
@@ -27,13 +26,18 @@ pub fn Save.sum(self, total: Total) -> i128 {
 
 pub fn Save.story(self, name: Text) -> Story { @stories.get(name) else Story() }
 
-// No best score is worse in `later`, no item is missing, no device's share has shrunk, and no story
-// has gone back in time.
+pub spec fn Save.payment(self, item: Item) -> inventory.Payment? { @inventory.payments.get(item) }
+
+// No best score is worse in `later`, no item is missing, no payment has given way but to a
+// preferred one, no device's share has shrunk, and no story has gone back in time.
 pub spec fn keeps_progress(later: Save, earlier: Save) -> Bool {
   (every field: scores.Field {
     scores.is_no_worse(field.goal, later.scores.get(field), earlier.scores.get(field))
   })
-    and (every item in earlier.items { later.items.has(item) })
+    and (every item in earlier.inventory.items { later.inventory.has(item) })
+    and (every item: Item {
+      inventory.is_preferred(later.payment(item), earlier.payment(item))
+    })
     and (every total: Total {
       every device: DeviceName { later.share(total, device) >= earlier.share(total, device) }
     })
@@ -57,10 +61,11 @@ pub proof fn equal_saves_keep_progress(a: Save, b: Save) {
   }
 }
 
-// They have the same best scores, items, counts and branches.
+// They have the same best scores, items, payments, counts and branches.
 pub spec fn is_same(a: Save, b: Save) -> Bool {
   (every field: scores.Field { a.scores.get(field) == b.scores.get(field) })
-    and (every item: Item { a.items.has(item) == b.items.has(item) })
+    and (every item: Item { a.inventory.has(item) == b.inventory.has(item) })
+    and (every item: Item { a.payment(item) == b.payment(item) })
     and (every total: Total {
       every device: DeviceName { a.share(total, device) == b.share(total, device) }
     })
@@ -108,9 +113,7 @@ pub spec fn is_own_change(after: Save, before: Save, device: DeviceName) -> Bool
 // Each best score, collection and total of `merged` is the merge of that field in `a` and `b`.
 spec fn is_combined(merged: Save, a: Save, b: Save) -> Bool {
   scores.is_merge(merged.scores, a.scores, b.scores)
-    and (every item: Item {
-      merged.items.has(item) == (a.items.has(item) or b.items.has(item))
-    })
+    and inventory.is_merge(merged.inventory, a.inventory, b.inventory)
     and (every total: Total {
       every device: DeviceName {
         merged.share(total, device) == max(a.share(total, device), b.share(total, device))
@@ -137,7 +140,7 @@ pub fn Save.merge(edit self, other: Save) {
   claim keeps_progress(self, old self) and keeps_progress(self, other)
 
   @scores.merge(other.scores)
-  @items.add_all(other.items)
+  @inventory.merge(other.inventory)
   merge_totals(edit @totals, other.totals)
   merge_stories(edit @stories, other.stories)
 }

@@ -5,7 +5,7 @@ const points = scores.Field { name: "points", goal: :highest }
 fn played(device: Str, score: Int, badge: Str, minutes: Count, scene: List<Text>) -> Save {
   var save = Save {}
   save.scores.record(points, score)
-  save.items.add(Item { collection: "badges", name: badge })
+  save.inventory.collect(Item { collection: "badges", name: badge })
   save.totals.get_or_insert(:field("minutes"), Tally()).raise(device, minutes)
   branch = story.Branch { path: Frozen.of([scene]), played_on: device }
   save.stories.get_or_insert("war", Story()).write(device, branch, Set())
@@ -19,7 +19,7 @@ test "each kind of field is merged in its own way" {
   for arrived in [phone, console, phone] { save.merge(arrived) }
 
   expect save.scores.get(points) == 900
-  expect save.items.map(item => item.name).sorted() == ["knight", "outlaw"]
+  expect save.inventory.items.map(item => item.name).sorted() == ["knight", "outlaw"]
   expect save.sum(:field("minutes")) == 85
   expect rivals.of(save.story("war")).map(rival => rival.scene().join(" "))
     == ["crown sword", "rebels bow"]

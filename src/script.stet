@@ -2,9 +2,9 @@
 // the lines.
 import ./device { Play }
 import ./game { Game, Kind, Plot }
+import ./inventory { Item }
 import ./network { Conditions, Percent }
 import ./rivals
-import ./save { Item }
 import ./scores { Goal }
 import ./tally { Count, DeviceName }
 import ./wallet { Wallet }
@@ -82,6 +82,11 @@ fn Script.plot(self, name: Str) -> Plot {
   plot
 }
 
+fn Script.item(self, collection: Str, name: Str) -> Item {
+  if @kind(collection) is not :collection { fail mistake("'{collection}' isn't a collection") }
+  Item { collection, name }
+}
+
 fn Script.wallet(self, name: Str) -> Wallet {
   :wallet(wallet) = @kind(name) else fail mistake("'{name}' isn't a wallet")
   wallet
@@ -104,10 +109,7 @@ fn Script.parse_action(self, words: [Str]) -> Action {
       :best(goal) = @kind(name) else fail mistake("'{name}' isn't a best score")
       :play(:score(scores.Field { name, goal }, parse_int(score, Int.min_value())))
     }
-    ["collect", collection, name] => {
-      if @kind(collection) is not :collection { fail mistake("'{collection}' isn't a collection") }
-      :play(:collect(Item { collection, name }))
-    }
+    ["collect", collection, name] => :play(:collect(@item(collection, name)))
     ["add", name, amount] => {
       if @kind(name) is not :total { fail mistake("'{name}' isn't a total") }
       :play(:add(name, parse_int(amount, 0)))
@@ -115,6 +117,8 @@ fn Script.parse_action(self, words: [Str]) -> Action {
     ["advance", name, _, ..] => :play(@parse_advance(name, words[2..]))
     ["earn", name, amount] => :play(:earn(@wallet(name).id, parse_int(amount, 1)))
     ["spend", name, amount] => :play(:spend(@wallet(name), parse_int(amount, 1)))
+    ["buy", name, price, collection, item] =>
+      :play(:buy(@wallet(name), parse_int(price, 1), @item(collection, item)))
     ["choose", name, number] => {
       _ = @plot(name)
       :choose(name, parse_int(number, 1) - 1)
@@ -126,7 +130,7 @@ fn Script.parse_action(self, words: [Str]) -> Action {
     ["show"] => :show
     else => fail mistake(
       "expected score FIELD N, collect FIELD ITEM, add FIELD N, advance STORY NAME=VALUE..., "
-        + "earn WALLET N, spend WALLET N, "
+        + "earn WALLET N, spend WALLET N, buy WALLET N COLLECTION ITEM, "
         + "choose STORY N, save, crash, offline, online or show"
     )
   }

@@ -66,6 +66,10 @@ test "a wallet's lines have to keep their form" {
   expect complaint("wallet lap 5") == "the field 'lap' is already declared"
   expect complaint("sync\nwallet gems 5") == "fields have to be declared before anything happens"
   expect complaint("phone: add gold 1") == "'gold' isn't a total"
+  expect complaint("phone: buy gold 0 badges star").starts_with(from_1)
+  expect complaint("phone: buy minutes 1 badges star") == "'minutes' isn't a wallet"
+  expect complaint("phone: buy gold 1 war star") == "'war' isn't a collection"
+  expect complaint("phone: buy gold 1 badges").contains("buy WALLET N COLLECTION ITEM")
 
   verb = each("earn", "spend")
   expect complaint("phone: {verb} gold {each("0", "-1", too_large)}").starts_with(from_1)

@@ -1,5 +1,5 @@
 // A wallet of coins. A save never holds a balance, which couldn't be merged. It holds what each
-// device has earned and spent, and the balance is worked out from those.
+// device has earned and spent, and what was paid for items. The balance is worked out from those.
 import ./save { Save }
 import ./tally { Count }
 
@@ -10,4 +10,6 @@ pub data Wallet { id: WalletId, opening: Count }
 
 pub fn Wallet.earned(self, save: Save) -> i128 { @opening + save.sum(:earned(@id)) }
 
-pub fn Wallet.spent(self, save: Save) -> i128 { save.sum(:spent(@id)) }
+pub fn Wallet.spent(self, save: Save) -> i128 {
+  save.sum(:spent(@id)) + save.inventory.charged(@id)
+}

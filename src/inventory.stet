@@ -1,0 +1,88 @@
+// The items of every collection, and what was paid for those that were bought. An item that was
+// bought on several devices keeps just one payment, so it's charged once.
+import ./tally { Count }
+import ./wallet { WalletId }
+
+pub data Item { collection: Text, name: Text }
+
+pub data Payment { wallet: WalletId, price: Count }
+
+fn Payment.comes_before(self, other: Payment) -> Bool {
+  (@wallet, @price) < (other.wallet, other.price)
+}
+
+fn Payment.charge_to(self, wallet: WalletId) -> Count {
+  if @wallet == wallet { @price } else { 0 }
+}
+
+// The first declared wallet is preferred, and then the lowest price. Any payment is preferred to
+// none, so a free copy refunds nothing.
+pub spec fn is_preferred(payment: Payment?, to: Payment?) -> Bool {
+  other = to else return true
+  own = payment else return false
+  own.wallet < other.wallet or (own.wallet == other.wallet and own.price <= other.price)
+}
+
+pub spec fn is_preferred_of(kept: Payment?, a: Payment?, b: Payment?) -> Bool {
+  is_preferred(kept, a) and is_preferred(kept, b) and (kept == a or kept == b)
+}
+
+pub type Inventory {
+  pub readonly items: Set<Item> = Set(),
+  pub readonly payments: Map<Item, Payment> = Map(),
+}
+  // Nobody pays for an item without having it.
+  claim every item, _ in @payments { @items.has(item) }
+
+pub fn Inventory.new() -> Inventory { Inventory {} }
+
+pub fn Inventory.has(self, item: Item) -> Bool { @items.has(item) }
+
+pub fn Inventory.collect(edit self, item: Item) { @items.add(item) }
+
+pub fn Inventory.buy(edit self, item: Item, payment: Payment) {
+  claim every other: Item { @has(other) == (other == item or (old self).has(other)) }
+  claim is_preferred_of(@payments.get(item), (old @payments).get(item), payment)
+  claim every other: Item {
+    other == item or @payments.get(other) == (old @payments).get(other)
+  }
+
+  @items.add(item)
+  edit kept = @payments.get_or_insert(item, payment)
+  if payment.comes_before(kept) { kept = payment }
+}
+
+// `merged` has all the items of `a` and `b`, each with the preferred payment.
+pub spec fn is_merge(merged: Inventory, a: Inventory, b: Inventory) -> Bool {
+  every item: Item {
+    merged.has(item) == (a.has(item) or b.has(item))
+      and is_preferred_of(merged.payments.get(item), a.payments.get(item), b.payments.get(item))
+  }
+}
+
+pub fn Inventory.merge(edit self, other: Inventory) {
+  claim is_merge(self, old self, other)
+
+  @items.add_all(other.items)
+  for item, payment in other.payments { @buy(item, payment) }
+}
+
+// The prices of all the items that are charged to `wallet`.
+pub fn Inventory.charged(self, wallet: WalletId) -> i128 {
+  var sum: i128 = 0
+  for _, payment in @payments { sum += payment.charge_to(wallet) }
+  sum
+}
+
+// What `charged` would be after a merge with `other`. It's asked at each spend, so it copies
+// nothing.
+pub fn Inventory.charged_with(self, other: Inventory, wallet: WalletId) -> i128 {
+  var sum = @charged(wallet)
+  for item, payment in other.payments { sum += @change_in_charge(item, payment, wallet) }
+  sum
+}
+
+fn Inventory.change_in_charge(self, item: Item, payment: Payment, wallet: WalletId) -> Int {
+  kept = @payments.get(item) else return payment.charge_to(wallet)
+  if payment.comes_before(kept) { payment.charge_to(wallet) - kept.charge_to(wallet) } else { 0 }
+}
