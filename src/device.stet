@@ -111,7 +111,8 @@ fn Device.known_sum(self, total: Total) -> i128 {
 
 // Counts the save, with whatever has synced in, and the unsaved play.
 pub fn Device.balance(self, wallet: Wallet) -> i128 {
-  earned = wallet.opening + @known_sum(:earned(wallet.id))
+  payouts = wallet.payers.sum(payer => payer.payout(@session(payer.story)))
+  earned = wallet.opening + @known_sum(:earned(wallet.id)) + payouts
   prices = @saved.inventory.charged_with(@memory.unsaved.inventory, wallet.id)
   earned - @known_sum(:spent(wallet.id)) - prices
 }
@@ -121,7 +122,7 @@ pub fn Device.owns(self, item: Item) -> Bool {
 }
 
 // The copy of a story that the next step is played on.
-spec fn Device.session(self, name: Text) -> Story {
+fn Device.session(self, name: Text) -> Story {
   @memory.unsaved.stories.get(name) else @saved.story(name)
 }
 
@@ -251,7 +252,7 @@ pub fn Device.play(edit self, play: Play) {
     :add(name, amount) => @add(:field(name), amount)
     :advance(name, opening, step) => {
       // A session stays on the branch that it began on, whatever has reached the disk since.
-      var playing = copy @memory.unsaved.stories.get(name) else @saved.story(name)
+      var playing = @session(name)
       rivals.advance(edit playing, @name, opening, step) catch _ { fail Refusal.diverged }
       @memory.unsaved.stories[name] = playing
     }

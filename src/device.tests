@@ -141,58 +141,93 @@ test "unsaved minutes aren't offered" {
   expect console.saved.sum(:field("minutes")) == 10
 }
 
-const coins = Wallet { id: 0, opening: 100 }
+fn coins() -> Wallet { Wallet { id: 0, opening: 100 } }
 
 test "a device may spend what has synced in and what it hasn't saved, and no more" {
-  var phone = after("phone", [:spend(coins, 30)])
-  phone.play(:earn(coins.id, 5))
-  phone.hear_from(after("console", [:earn(coins.id, 50), :spend(coins, 10)]))
-  expect phone.play(:spend(coins, 116)) fails Refusal.not_enough
-  phone.play(:spend(coins, 115))
-  expect phone.balance(coins) == 0
+  var phone = after("phone", [:spend(coins(), 30)])
+  phone.play(:earn(coins().id, 5))
+  phone.hear_from(after("console", [:earn(coins().id, 50), :spend(coins(), 10)]))
+  expect phone.play(:spend(coins(), 116)) fails Refusal.not_enough
+  phone.play(:spend(coins(), 115))
+  expect phone.balance(coins()) == 0
   phone.crash()
-  expect phone.balance(coins) == 110
+  expect phone.balance(coins()) == 110
 }
 
 test "a device's earnings and spendings each have a limit, which is tested after the balance" {
   most = Int.max_value()
-  var phone = after("phone", [:earn(coins.id, most), :spend(coins, most)])
-  expect phone.play(:earn(coins.id, 1)) fails Refusal.too_large
-  expect phone.play(:spend(coins, 101)) fails Refusal.not_enough
-  expect phone.play(:spend(coins, 100)) fails Refusal.too_large
+  var phone = after("phone", [:earn(coins().id, most), :spend(coins(), most)])
+  expect phone.play(:earn(coins().id, 1)) fails Refusal.too_large
+  expect phone.play(:spend(coins(), 101)) fails Refusal.not_enough
+  expect phone.play(:spend(coins(), 100)) fails Refusal.too_large
   expect not phone.has_unsaved()
 }
 
-const gems = Wallet { id: 1, opening: 10 }
+fn gems() -> Wallet { Wallet { id: 1, opening: 10 } }
 const sword = Item { collection: "gear", name: "sword" }
 
 test "an item that's owned is refused before its price is looked at" {
   var phone = Device("phone")
-  phone.hear_from(after("console", [each(Play.collect(sword), Play.buy(gems, 1, sword))]))
-  expect phone.play(:buy(coins, 101, sword)) fails Refusal.already_owned
+  phone.hear_from(after("console", [each(Play.collect(sword), Play.buy(gems(), 1, sword))]))
+  expect phone.play(:buy(coins(), 101, sword)) fails Refusal.already_owned
   expect not phone.has_unsaved()
 }
 
 test "an unsaved purchase and one that syncs in are charged once" {
   (own, arrived, left) = each(
-    (Play.buy(coins, 60, sword), Play.buy(coins, 45, sword), (55, 10)),
-    (Play.buy(coins, 45, sword), Play.buy(coins, 60, sword), (55, 10)),
-    (Play.buy(coins, 60, sword), Play.buy(coins, 60, sword), (40, 10)),
-    (Play.buy(coins, 60, sword), Play.buy(gems, 3, sword), (40, 10)),
-    (Play.buy(gems, 3, sword), Play.buy(coins, 60, sword), (40, 10)),
-    (Play.buy(gems, 3, sword), Play.collect(sword), (100, 7)),
+    (Play.buy(coins(), 60, sword), Play.buy(coins(), 45, sword), (55, 10)),
+    (Play.buy(coins(), 45, sword), Play.buy(coins(), 60, sword), (55, 10)),
+    (Play.buy(coins(), 60, sword), Play.buy(coins(), 60, sword), (40, 10)),
+    (Play.buy(coins(), 60, sword), Play.buy(gems(), 3, sword), (40, 10)),
+    (Play.buy(gems(), 3, sword), Play.buy(coins(), 60, sword), (40, 10)),
+    (Play.buy(gems(), 3, sword), Play.collect(sword), (100, 7)),
   )
   var phone = Device("phone")
   phone.play(own)
   phone.hear_from(after("console", [arrived]))
-  expect phone.balance(coins) == left.0 and phone.balance(gems) == left.1
+  expect phone.balance(coins()) == left.0 and phone.balance(gems()) == left.1
   phone.save()
-  expect phone.balance(coins) == left.0 and phone.balance(gems) == left.1
+  expect phone.balance(coins()) == left.0 and phone.balance(gems()) == left.1
 }
 
 test "prices don't count toward the limit on spending" {
   most = Int.max_value()
-  var phone = after("phone", [:earn(coins.id, most), :spend(coins, most)])
-  phone.play(:buy(coins, 100, sword))
-  expect phone.balance(coins) == 0
+  var phone = after("phone", [:earn(coins().id, most), :spend(coins(), most)])
+  phone.play(:buy(coins(), 100, sword))
+  expect phone.balance(coins()) == 0
+}
+
+// The quest's only field pays this wallet.
+fn wages() -> Wallet {
+  var wallet = Wallet { id: 2, opening: 0 }
+  wallet.add_paying_field("quest", ["3"], 0)
+  wallet
+}
+
+fn paid(coins_so_far: Str) -> Play { :advance("quest", ["3"], Map.of_pairs([(0, coins_so_far)])) }
+
+test "a branch that's only behind another doesn't lower what a story pays" {
+  var phone = after("phone", [paid("10")])
+  phone.hear_from(after("console", [paid("10"), paid("50")]))
+  expect phone.balance(wages()) == 50
+}
+
+test "a step that changes nothing holds a wallet to its session's branch" {
+  var phone = Device("phone")
+  phone.play(paid("3"))
+  phone.hear_from(after("console", [paid("50")]))
+  expect phone.balance(wages()) == 3
+  phone.save()
+  expect phone.balance(wages()) == 50
+}
+
+test "choosing a poorer branch keeps what was bought, saved or not" {
+  var phone = after("phone", [paid("50")])
+  phone.play(:buy(wages(), 40, sword))
+  if each(false, true) { phone.save() }
+  phone.hear_from(after("console", [paid("10")]))
+  _ = phone.ask("quest")
+  phone.choose("quest", 0)
+  expect endings(phone) == "10" and phone.saved.inventory.has(sword)
+  expect phone.balance(wages()) == -30
 }

@@ -7,9 +7,14 @@ import ./world { World }
 
 fn story_action(edit rng: random.Rng, device: Device, name: Text, plot: Plot) -> Text {
   if rivals.ask(device.saved.story(name)) is none {
-    // One value for all the fields makes it plain to see that they stay together.
-    value = "{device.name}-{rng.below(1000)}"
-    return "advance {name} {plot.fields.map(field => "{field}={value}").join(" ")}"
+    // One number for all the fields makes it plain to see that they stay together.
+    number = rng.below(1000)
+    settings = List.filled_by(plot.fields.size, at => {
+      value = if plot.paying.has(at) { "{number}" } else { "{device.name}-{number}" }
+      "{plot.fields[at]}={value}"
+    })
+
+    return "advance {name} {settings.join(" ")}"
   }
 
   // The answer comes in a later line, so other branches have time to arrive.

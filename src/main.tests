@@ -777,3 +777,150 @@ test "an item is charged to the first wallet declared, and sums are exact" with 
     """
   expect_output(text, expected)
 }
+
+test "a quest that's finished twice pays once, and a step may take pay back" with scenarios {
+  text = """
+    wallet coins 10
+    story hunt wolf=alive bounty=0
+    story heist stage=plan cut=5
+    pays hunt bounty coins
+    pays heist cut coins
+    device console
+    device phone
+    console: show
+    console: advance hunt wolf=slain bounty=200
+    console: advance heist stage=vault cut=50
+    console: save
+    phone: advance hunt wolf=slain bounty=200
+    phone: advance heist stage=vault cut=50
+    phone: advance heist stage=away cut=300
+    phone: spend coins 500
+    phone: save
+    sync
+    console: show
+    console: advance heist stage=caught cut=0
+    """
+  expected = """
+    console:
+      coins  15 (earned 15, spent 0)
+      hunt   wolf=alive bounty=0
+      heist  stage=plan cut=5
+    console:
+      coins  10 (earned 510, spent 500)
+      hunt   wolf=slain bounty=200
+      heist  stage=away cut=300
+    Synced 2 devices. Packets so far: 46 sent, 11 lost, 8 repeated.
+    Merged save:
+      coins  -290 (earned 210, spent 500)
+      hunt   wolf=slain bounty=200
+      heist  stage=caught cut=0
+    """
+  expect_output(text, expected)
+}
+
+test "a diverged story pays each wallet the least, until a branch is chosen" with scenarios {
+  text = """
+    wallet coins 0
+    wallet gems 0
+    collection gear
+    story war ally=none wage=0 loot=0 jewels=0
+    pays war wage coins
+    pays war loot coins
+    pays war jewels gems
+    device console
+    device phone
+    console: advance war ally=crown wage=500 jewels=1
+    console: buy coins 400 gear horse
+    console: save
+    phone: advance war ally=rebels wage=100 loot=200 jewels=8
+    phone: save
+    """
+  expected = """
+    Synced 2 devices. Packets so far: 21 sent, 3 lost, 4 repeated.
+    Merged save:
+      coins  -100 (earned 300, spent 400)
+      gems   1 (earned 1, spent 0)
+      gear   horse
+      war    has diverged:
+        1) ally=crown wage=500 loot=0 jewels=1 (played on console)
+        2) ally=rebels wage=100 loot=200 jewels=8 (played on phone)
+    Which branch of war do you keep? Type 1 to 2, or just Enter to keep them all for now.
+    Synced 2 devices. Packets so far: 46 sent, 11 lost, 8 repeated.
+    Merged save:
+      coins  -100 (earned 300, spent 400)
+      gems   8 (earned 8, spent 0)
+      gear   horse
+      war    ally=rebels wage=100 loot=200 jewels=8
+    """
+  expect_output(text, expected, input: "2\n")
+}
+
+test "unsaved steps pay by their own branch" with scenarios {
+  text = """
+    wallet coins 0
+    story war ally=none wage=0
+    pays war wage coins
+    device console
+    device phone
+    console: advance war ally=crown wage=500
+    phone: advance war ally=rebels wage=100
+    phone: earn coins 30
+    phone: save
+    sync
+    console: spend coins 531
+    console: spend coins 520
+    console: save
+    console: spend coins 1
+    console: show
+    console: choose war 1
+    console: spend coins 4
+    """
+  expected = """
+    Line 11 was refused: that wallet doesn't hold enough.
+    Line 14 was refused: that wallet doesn't hold enough.
+    console:
+      coins  -390 (earned 130, spent 520)
+      war    has diverged:
+        1) ally=crown wage=500 (played on console)
+        2) ally=rebels wage=100 (played on phone)
+    Synced 2 devices. Packets so far: 31 sent, 9 lost, 0 repeated.
+    Merged save:
+      coins  6 (earned 530, spent 524)
+      war    ally=crown wage=500
+    """
+  expect_output(text, expected)
+}
+
+test "a paying field with a leading zero is a mistake, and nothing runs" with scenarios {
+  text = """
+    wallet coins 0
+    story war ally=none wage=0
+    pays war wage coins
+    device console
+    console: show
+    console: advance war ally=007 wage=7
+    console: advance war wage=007
+    """
+  with_script(text, () => {
+    result = run_command("script")
+    expect result.exit_code == 2 and result.stdout == ""
+    expect result.stderr.starts_with("savemerge: line 7: 'wage' pays a wallet")
+  })
+}
+
+test "what stories pay is added up exactly" with scenarios {
+  most = Int.max_value()
+  text = """
+    wallet coins {most}
+    story war wage={most} loot=0
+    pays war wage coins
+    pays war loot coins
+    device phone
+    phone: advance war loot={most}
+    phone: spend coins {most}
+    """
+  with_script(text, () => {
+    expect run_command("script").stdout
+      .contains("18446744073709551614 (earned 27670116110564327421, spent {most})")
+  })
+}

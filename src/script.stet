@@ -4,6 +4,7 @@ import ./device { Play }
 import ./game { Game, Kind, Plot }
 import ./inventory { Item }
 import ./network { Conditions, Percent }
+import ./payer
 import ./rivals
 import ./scores { Goal }
 import ./tally { Count, DeviceName }
@@ -55,20 +56,20 @@ fn parse_settings(words: [Str]) -> Map<Text, Text> {
   settings
 }
 
-fn Script.declare(edit self, name: Str, kind: Kind) {
+fn Script.check_not_begun(self, declared: Str) {
   if not @lines.is_empty() {
-    fail mistake("fields have to be declared before anything happens")
+    fail mistake("{declared} have to be declared before anything happens")
   }
+}
 
+fn Script.declare(edit self, name: Str, kind: Kind) {
+  @check_not_begun("fields")
   if @game.has(name) { fail mistake("the field '{name}' is already declared") }
   @game[name] = kind
 }
 
 fn Script.add_device(edit self, name: Str) {
-  if not @lines.is_empty() {
-    fail mistake("devices have to be declared before anything happens")
-  }
-
+  @check_not_begun("devices")
   if @devices.has(name) { fail mistake("the device '{name}' is already declared") }
   @devices.push(name)
 }
@@ -92,11 +93,42 @@ fn Script.wallet(self, name: Str) -> Wallet {
   wallet
 }
 
+fn position_in(plot: Plot, story: Str, field: Str) -> Int {
+  plot.fields.find(field) else fail mistake("the story '{story}' has no field '{field}'")
+}
+
+fn check_coins(field: Str, value: Str) {
+  if payer.coins_in(value) is none {
+    fail mistake(
+      "'{field}' pays a wallet, so it takes a number from 0 to {Int.max_value()} "
+        + "in plain digits with no leading zero, and not '{value}'"
+    )
+  }
+}
+
+fn Script.declare_pays(edit self, story: Str, field: Str, wallet_name: Str) {
+  @check_not_begun("paying fields")
+  var plot = @plot(story)
+  at = position_in(plot, story, field)
+  var wallet = @wallet(wallet_name)
+  if plot.paying.has(at) {
+    fail mistake("the field '{field}' of '{story}' already pays a wallet")
+  }
+
+  check_coins(field, plot.opening[at])
+
+  plot.paying.add(at)
+  wallet.add_paying_field(story, plot.opening, at)
+  @game[story] = :story(plot)
+  @game[wallet_name] = :wallet(wallet)
+}
+
 fn Script.parse_advance(self, name: Str, words: [Str]) -> Play {
   plot = @plot(name)
   var step: rivals.Step = Map()
   for field, value in parse_settings(words) {
-    at = plot.fields.find(field) else fail mistake("the story '{name}' has no field '{field}'")
+    at = position_in(plot, name, field)
+    if plot.paying.has(at) { check_coins(field, value) }
     step[at] = value
   }
 
@@ -166,6 +198,7 @@ fn Script.parse_line(edit self, words: [Str]) -> Event? {
     }
     ["wallet", name, opening] =>
       @declare(name, :wallet(Wallet { id: @game.size, opening: parse_int(opening, 0) }))
+    ["pays", story, field, wallet] => @declare_pays(story, field, wallet)
     ["device", name] => @add_device(name)
     ["network", _, ..] => {
       @change_conditions(words[1..])
@@ -176,7 +209,7 @@ fn Script.parse_line(edit self, words: [Str]) -> Event? {
     [first, ..] => {
       name = first.strip_suffix(":") else fail mistake(
         "expected best NAME highest|lowest, collection NAME, total NAME, story NAME NAME=VALUE..., "
-          + "wallet NAME OPENING, "
+          + "wallet NAME OPENING, pays STORY FIELD WALLET, "
           + "device NAME, network NAME=PERCENT..., wait N, sync or DEVICE: ACTION"
       )
       if not @devices.has(name) { fail mistake("no device is called '{name}'") }

@@ -76,6 +76,28 @@ test "a wallet's lines have to keep their form" {
   expect complaint("phone: {verb} minutes 1") == "'minutes' isn't a wallet"
 }
 
+const job = "story job pay=0 tip=5\npays job pay gold\n"
+
+test "a field pays one wallet, which is declared before it" {
+  expect complaint("{job}pays job tip gold\nphone: advance job pay=7 tip=0") == "accepted"
+  expect complaint("{job}wallet gems 0\npays job pay {each("gold", "gems")}")
+    == "the field 'pay' of 'job' already pays a wallet"
+  expect complaint("{job}pays job tip gems\nwallet gems 0") == "no field is called 'gems'"
+  expect complaint("pays job pay gold\n{job}") == "no field is called 'job'"
+  expect complaint("{job}pays job tip minutes") == "'minutes' isn't a wallet"
+  expect complaint("{job}pays job fee gold") == "the story 'job' has no field 'fee'"
+  expect complaint("pays minutes pay gold") == "'minutes' isn't a story"
+  expect complaint("{job}sync\npays job tip gold")
+    == "paying fields have to be declared before anything happens"
+}
+
+test "a paying field only takes plain digits" {
+  value = each("007", "00", "+7", "-0", "-7", "7.0", "1_000", "none", "9223372036854775808")
+  expect complaint("{job}phone: advance job pay={value}").starts_with("'pay' pays a wallet")
+  expect complaint("story job pay={value}\npays job pay gold").starts_with("'pay' pays a wallet")
+  expect complaint("{job}phone: advance job pay=9223372036854775807 tip={value}") == "accepted"
+}
+
 test "a mistake says where it is" {
   expect parse("device phone\n\nphone: jump") fails Invalid { line: 3, .. }
   expect parse("\u{feff}device phone\nstory war") fails Invalid { line: 2, .. }
