@@ -2,7 +2,9 @@
 import random
 import ./device { Device }
 import ./game { Game, Plot }
+import ./inventory { Item }
 import ./rivals
+import ./wallet { Wallet }
 import ./world { World }
 
 fn story_action(edit rng: random.Rng, device: Device, name: Text, plot: Plot) -> Text {
@@ -22,6 +24,29 @@ fn story_action(edit rng: random.Rng, device: Device, name: Text, plot: Plot) ->
   "choose {name} {1 + rng.below(question.rivals.size)}"
 }
 
+// There are few enough items that two devices often buy the same one. Half can be collected too.
+fn item_to_buy(edit rng: random.Rng, game: Game, device: Device) -> Item? {
+  collection = try rng.choice(game.keys().filter(name => game[name] is :collection))
+  item = Item { collection, name: "item-{rng.below(60)}" }
+  if device.owns(item) { none } else { item }
+}
+
+fn wallet_action(
+  edit rng: random.Rng,
+  game: Game,
+  device: Device,
+  name: Text,
+  wallet: Wallet,
+) -> Text {
+  amount = 1 + rng.below(100)
+  if amount > device.balance(wallet) or rng.below(3) == 0 { return "earn {name} {amount}" }
+  if rng.below(2) == 0 and item_to_buy(edit rng, game, device) is some(item) {
+    return "buy {name} {amount} {item.collection} {item.name}"
+  }
+
+  "spend {name} {amount}"
+}
+
 fn play_action(edit rng: random.Rng, game: Game, device: Device) -> Text {
   name = rng.choice(game.keys()) else return "save"
   match game[name] {
@@ -29,7 +54,7 @@ fn play_action(edit rng: random.Rng, game: Game, device: Device) -> Text {
     :collection => "collect {name} item-{rng.below(30)}"
     :total => "add {name} {1 + rng.below(60)}"
     :story(plot) => story_action(edit rng, device, name, plot)
-    :wallet(_) => "earn {name} {1 + rng.below(100)}"
+    :wallet(wallet) => wallet_action(edit rng, game, device, name, wallet)
   }
 }
 

@@ -924,3 +924,62 @@ test "what stories pay is added up exactly" with scenarios {
       .contains("18446744073709551614 (earned 27670116110564327421, spent {most})")
   })
 }
+
+const shop = """
+  wallet coins 500
+  wallet gems 0
+  collection gear
+  story war ally=none wage=0
+  pays war wage coins
+  device console
+  device phone
+  device handheld
+
+  """
+
+test "after random play, a wallet has each saved coin and one price for each item" (seed: u32)
+    with scenarios {
+  with_script(shop, () => {
+    output = printed(run_command("script --seed {seed} --random 300"))
+    expect not output.contains("refused")
+    plays = recorded(made_up_lines(output))
+    (_, some(merged)) = output.cut_text("Merged save:") else panic("it should be printed")
+    wage = merged.words().filter_map(word => word.strip_prefix("wage=")?.to_int()).min() else -1
+
+    // The wallets are declared in alphabetical order, so the first purchase here is the one
+    // charged.
+    var charged = plays
+      .filter(play => play[1] == "buy")
+      .sorted_by(play => (play[5], play[2], play[3].to_int() else -1))
+    charged.dedup_by(play => play[5])
+    for (wallet, given) in [("coins", 500 + wage), ("gems", 0)] {
+      earned = given + coins_moved(plays, "earn", wallet)
+      spent = coins_moved(plays, "spend", wallet) + coins_moved(charged, "buy", wallet)
+      expect merged.contains(
+        "{wallet.pad_end(5)}  {earned - spent} (earned {earned}, spent {spent})"
+      )
+    }
+
+    expect charged.all(play => merged.words().any(word => word.trim_suffix(",") == play[5]))
+  })
+}
+
+fn coins_moved(plays: [List<Text>], verb: Str, wallet: Str) -> Int {
+  plays
+    .filter(play => play[1] == verb and play[2] == wallet)
+    .filter_map(play => play[3].to_int())
+    .sum()
+}
+
+test "random lines with wallets can be replayed as a script" with scenarios {
+  has_shop = each(true, false)
+  game = if has_shop { shop } else { shop.replace("collection gear", "") }
+  with_script(game, () => {
+    output = run_command("script --seed 3 --random 300").stdout
+    expect [": earn", ": spend", ": advance"].all(verb => output.contains(verb))
+    expect output.contains(": buy") == has_shop
+    scenarios.write_file("replay", game + made_up_lines(output).join("\n"))
+    expect run_command("replay --seed 3").stdout.lines()
+      == output.lines().filter(line => not line.starts_with("> "))
+  })
+}
