@@ -5,6 +5,7 @@ import ./device { Device, Packet, Refusal }
 import ./inventory { Item }
 import ./rivals
 import ./scores
+import ./wallet { Wallet, WalletId }
 
 type Route = List<List<Text>>
 
@@ -17,6 +18,9 @@ type Entry =
   | item(Item)
   | amount(total: Text, Int)
   | branch(story: Text, Trail, replaces: Set<Int>)
+  | earning(WalletId, Int)
+  | spending(WalletId, Int)
+  | purchase(Item, WalletId, price: Int)
 
 // `known` is what the device had heard of as it began on the story.
 data Session { known: Set<Int>, trail: Trail }
@@ -41,6 +45,17 @@ const opening: List<Text> = ["0", "0"]
 
 // There are two fields of each kind, so that it shows if one disturbs the other.
 const fields: List<Text> = ["main", "side"]
+
+const opening_coins = 6
+
+// For each wallet, the story and the position of each field that pays it.
+const paying: List<List<(Text, Int)>> = [[("main", 0), ("side", 0), ("main", 1)], [("side", 1)]]
+
+fn declared_wallet(id: WalletId) -> Wallet {
+  var wallet = Wallet { id, opening: opening_coins }
+  for (story, field) in paying[id] { wallet.add_paying_field(story, opening, field) }
+  wallet
+}
 
 fn Model.live(self, story: Text, heard: Set<Int>) -> Set<Int> {
   var written = Set<Int>(), replaced = Set<Int>()
@@ -101,10 +116,65 @@ fn offered_routes(device: Device, story: Text) -> List<Route> {
   rivals.of(device.saved.story(story)).map(rival => rival.path.value)
 }
 
+fn Model.items(self, known: Set<Int>) -> Set<Item> {
+  Set.of(known.filter_map(at => {
+    if @diary[at] is :item(item) | :purchase(item, _, _) { item } else { none }
+  }))
+}
+
+fn pay_at(id: WalletId, story: Text, scene: List<Text>) -> Int {
+  paying[id].filter(field => field.0 == story).sum(field => Int(scene[field.1][0] - '0'))
+}
+
+fn Model.earned(self, id: WalletId, known: Set<Int>, sessions: Map<Text, Session>) -> Int {
+  var sum = opening_coins
+  for at in known {
+    if @diary[at] is :earning(wallet, amount) and wallet == id { sum += amount }
+  }
+
+  for story in fields {
+    scenes = if sessions.get(story) is some(session) {
+      endings([session.trail.route])
+    } else {
+      @endings(story, known)
+    }
+
+    sum += (scenes.map(scene => pay_at(id, story, scene)).min() else pay_at(id, story, opening))
+  }
+
+  sum
+}
+
+fn Model.spent(self, id: WalletId, known: Set<Int>) -> Int {
+  var sum = 0, bought = Map<Item, List<(WalletId, Int)>>()
+  for at in known {
+    if @diary[at] is :spending(wallet, amount) and wallet == id { sum += amount }
+    if @diary[at] is :purchase(item, wallet, price) {
+      bought.get_or_insert(item, []).push((wallet, price))
+    }
+  }
+
+  for _, payments in bought {
+    if payments.min() is some((wallet, price)) and wallet == id { sum += price }
+  }
+
+  sum
+}
+
+fn Model.balance(self, id: WalletId, player: Player) -> Int {
+  known = player.heard.union(player.unsaved)
+  @earned(id, known, player.sessions) - @spent(id, known)
+}
+
 fn Model.check(self, player: Player) {
   saved = player.device.saved
-  items = player.heard.filter_map(at => if @diary[at] is :item(item) { item } else { none })
-  expect saved.inventory.items == Set.of(items)
+  expect saved.inventory.items == @items(player.heard)
+  for id in 0..paying.size {
+    wallet = declared_wallet(id)
+    expect wallet.earned(saved) == @earned(id, player.heard, Map())
+    expect wallet.spent(saved) == @spent(id, player.heard)
+  }
+
   for name in fields {
     var played = List<Int>(), sum = 0
     for at in player.heard {
@@ -188,6 +258,29 @@ fn Model.choose(edit self, who: Int, story: Text, pick: Int) {
   @end_session(who, true)
 }
 
+// It buys the item, or just spends if there's none.
+fn Model.pay(edit self, who: Int, id: WalletId, amount: Int, item: Item?) {
+  wallet = declared_wallet(id)
+  balance = @balance(id, @players[who])
+  owned = @items(@players[who].heard.union(@players[who].unsaved))
+  expect @players[who].device.balance(wallet) == balance
+
+  (play, entry) = match item {
+    some(bought) => (device.Play.buy(wallet, amount, bought), Entry.purchase(bought, id, amount))
+    none => (device.Play.spend(wallet, amount), Entry.spending(id, amount))
+  }
+
+  if item is some(bought) and owned.has(bought) {
+    expect @players[who].device.play(play) fails Refusal.already_owned
+  } else if amount > balance {
+    expect @players[who].device.play(play) fails Refusal.not_enough
+  } else {
+    @players[who].device.play(play)
+    @note(who, entry)
+    expect @players[who].device.balance(wallet) == balance - amount
+  }
+}
+
 // A packet is never removed, so it can arrive any number of times, at any later moment.
 fn Model.deliver(edit self, at: Int) {
   (packet, heard) = copy @in_flight[at]
@@ -206,7 +299,8 @@ fn Model.act(edit self, edit rng: random.Rng) {
   who = rng.below(names.size)
   number = rng.below(100)
   name = fields[rng.below(fields.size)]
-  match rng.below(20) {
+  id = rng.below(paying.size)
+  match rng.below(25) {
     0 => {
       for goal in scores.Goal.all {
         @players[who].device.play(:score(scores.Field { name, goal }, number - 50))
@@ -238,6 +332,12 @@ fn Model.act(edit self, edit rng: random.Rng) {
     12 | 13 => @choose(who, name, number)
     14 | 15 => @offer(who)
     16 => if not @in_flight.is_empty() { @deliver(rng.below(@in_flight.size)) }
+    17 | 18 => {
+      @players[who].device.play(:earn(id, 1 + number % 6))
+      @note(who, :earning(id, 1 + number % 6))
+    }
+    19 => @pay(who, id, 1 + number % 6, none)
+    20 | 21 => @pay(who, id, 1 + number % 6, Item { collection: name, name: "{rng.below(9)}" })
     else => if not @in_flight.is_empty() { @deliver(max(@in_flight.size - 1 - number % 4, 0)) }
   }
 }
@@ -247,7 +347,7 @@ test "devices that play at once hold exactly what they've heard of, and end up w
 ) {
   var rng = random.new(seed)
   var model = Model { players: names.map(name => Player { device: Device(name) }) }
-  for _ in 0..200 * fields.size {
+  for _ in 0..250 * fields.size {
     model.act(edit rng)
     for player in model.players { model.check(player) }
   }
