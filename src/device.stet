@@ -109,8 +109,18 @@ fn Device.known_sum(self, total: Total) -> i128 {
   @saved.sum(total) - @saved.share(total, @name) + @own_share(total)
 }
 
+spec fn Device.funds(self, wallet: Wallet) -> Int {
+  wallet.opening
+    + @known_sum(:earned(wallet.id))
+    + wallet.payers.sum(payer => payer.due(@session(payer.story)))
+    - @known_sum(:spent(wallet.id))
+    - inventory.charges_with(@saved.inventory, @memory.unsaved.inventory, wallet.id)
+}
+
 // Counts the save, with whatever has synced in, and the unsaved play.
 pub fn Device.balance(self, wallet: Wallet) -> i128 {
+  claim result == @funds(wallet)
+
   payouts = wallet.payers.sum(payer => payer.payout(@session(payer.story)))
   earned = wallet.opening + @known_sum(:earned(wallet.id)) + payouts
   prices = @saved.inventory.charged_with(@memory.unsaved.inventory, wallet.id)
@@ -208,7 +218,7 @@ spec fn Device.overflows(self, total: Total, amount: Count) -> Bool {
 spec fn Device.refusal(self, play: Play) -> Refusal? {
   match play {
     :buy(_, _, item) if @owns(item) => :already_owned
-    :spend(wallet, amount) | :buy(wallet, amount, _) if amount > @balance(wallet) => :not_enough
+    :spend(wallet, amount) | :buy(wallet, amount, _) if amount > @funds(wallet) => :not_enough
     :spend(wallet, amount) if @overflows(:spent(wallet.id), amount) => :too_large
     :earn(id, amount) if @overflows(:earned(id), amount) => :too_large
     :add(name, amount) if @overflows(:field(name), amount) => :too_large
@@ -231,6 +241,11 @@ pub fn Device.play(edit self, play: Play) {
 
   claim if fails { identical(self, old self) }
   claim if succeeds { is_played(self, old self, play) }
+
+  // The player pays just what was asked, and never goes into debt knowingly.
+  claim if succeeds and (play is :spend(wallet, amount) | :buy(wallet, amount, _)) {
+    @funds(wallet) == (old self).funds(wallet) - amount and @funds(wallet) >= 0
+  }
 
   // A step never replaces a branch that arrived during its session.
   claim every name: Text {
@@ -265,6 +280,9 @@ pub fn Device.play(edit self, play: Play) {
       if @owns(item) { fail Refusal.already_owned }
       if price > @balance(wallet) { fail Refusal.not_enough }
       @memory.unsaved.inventory.buy(item, Payment { wallet: wallet.id, price })
+      prove inventory.charges_with(@saved.inventory, @memory.unsaved.inventory, wallet.id)
+        == inventory.charges_with(@saved.inventory, (old @memory).unsaved.inventory, wallet.id)
+          + price
     }
   }
 }

@@ -47,6 +47,21 @@ pub fn Inventory.buy(edit self, item: Item, payment: Payment) {
     other == item or @payments.get(other) == (old @payments).get(other)
   }
 
+  claim every wallet: WalletId {
+    charges(self, wallet)
+      == charges(old self, wallet) + extra_charge((old @payments).get(item), payment, wallet)
+  }
+
+  // An item that's new to the save as well will add its whole price there.
+  claim every saved: Inventory {
+    every wallet: WalletId {
+      if not (old self).has(item) and not saved.has(item) {
+        charges_with(saved, self, wallet)
+          == charges_with(saved, old self, wallet) + share_of(payment, wallet)
+      }
+    }
+  }
+
   @items.add(item)
   edit kept = @payments.get_or_insert(item, payment)
   if payment.comes_before(kept) { kept = payment }
@@ -62,21 +77,71 @@ pub spec fn is_merge(merged: Inventory, a: Inventory, b: Inventory) -> Bool {
 
 pub fn Inventory.merge(edit self, other: Inventory) {
   claim is_merge(self, old self, other)
+  claim every wallet: WalletId {
+    charges(self, wallet) == charges_with(old self, other, wallet)
+  }
 
   @items.add_all(other.items)
-  for item, payment in other.payments { @buy(item, payment) }
+  for item, payment in other.payments {
+    invariant every key: Item {
+      was = (old @payments).get(key)
+      @has(key) == ((old self).has(key) or other.has(key))
+        and if _rest.has(key) {
+          @payments.get(key) == was
+        } else {
+          is_preferred_of(@payments.get(key), was, other.payments.get(key))
+        }
+    }
+
+    invariant every wallet: WalletId {
+      charges(self, wallet) + extra_charges(old self, _rest.entry_list(), wallet)
+        == charges_with(old self, other, wallet)
+    }
+
+    @buy(item, payment)
+  }
+}
+
+pub spec fn charges(inventory: Inventory, wallet: WalletId) -> Int {
+  inventory.payments.values()
+    .sum(payment => if payment.wallet == wallet { payment.price } else { 0 })
 }
 
 // The prices of all the items that are charged to `wallet`.
 pub fn Inventory.charged(self, wallet: WalletId) -> i128 {
+  claim result == charges(self, wallet)
+
   var sum: i128 = 0
   for _, payment in @payments { sum += payment.charge_to(wallet) }
   sum
 }
 
+spec fn share_of(payment: Payment?, wallet: WalletId) -> Int {
+  if payment is some(made) and made.wallet == wallet { made.price } else { 0 }
+}
+
+spec fn extra_charge(kept: Payment?, payment: Payment, wallet: WalletId) -> Int {
+  if is_preferred(kept, payment) { 0 } else { share_of(payment, wallet) - share_of(kept, wallet) }
+}
+
+spec fn extra_charges(
+  inventory: Inventory,
+  entries: [MapEntry<Item, Payment>],
+  wallet: WalletId,
+) -> Int {
+  entries.sum(entry => extra_charge(inventory.payments.get(entry.key), entry.value, wallet))
+}
+
+pub spec fn charges_with(inventory: Inventory, other: Inventory, wallet: WalletId) -> Int {
+  charges(inventory, wallet) + other.payments.entry_list()
+    .sum(entry => extra_charge(inventory.payments.get(entry.key), entry.value, wallet))
+}
+
 // What `charged` would be after a merge with `other`. It's asked at each spend, so it copies
 // nothing.
 pub fn Inventory.charged_with(self, other: Inventory, wallet: WalletId) -> i128 {
+  claim result == charges_with(self, other, wallet)
+
   var sum = @charged(wallet)
   for item, payment in other.payments { sum += @change_in_charge(item, payment, wallet) }
   sum

@@ -1,6 +1,7 @@
 // A wallet of coins. A save never holds a balance, which couldn't be merged. It holds what each
 // device has earned and spent, and what was paid for items. The balance is worked out from those,
 // and from the stories that pay it.
+import ./inventory
 import ./payer { Payer }
 import ./save { Save }
 import ./story { Scene }
@@ -27,10 +28,15 @@ pub fn Wallet.add_paying_field(edit self, story: Text, opening: Scene, field: In
 }
 
 pub fn Wallet.earned(self, save: Save) -> i128 {
+  claim result
+    == @opening + save.sum(:earned(@id)) + @payers.sum(payer => payer.due(save.story(payer.story)))
+
   payouts = @payers.sum(payer => payer.payout(save.story(payer.story)))
   @opening + save.sum(:earned(@id)) + payouts
 }
 
 pub fn Wallet.spent(self, save: Save) -> i128 {
+  claim result == save.sum(:spent(@id)) + inventory.charges(save.inventory, @id)
+
   save.sum(:spent(@id)) + save.inventory.charged(@id)
 }

@@ -224,8 +224,11 @@ pub fn World.sync(edit self) {
   online = @online()
   while online.any(name => online.any(peer => @devices[name].has_news_for(peer))) {
     invariant every name: DeviceName { online.has(name) == @is_online(name) }
+    invariant receipts.moves_on(@devices, old @devices)
 
+    spec before = @devices
     @run_round()
+    proof receipts.moves_on_again(@devices, before, old @devices)
   }
 }
 
