@@ -104,36 +104,50 @@ pub fn Device.own_share(self, total: Total) -> Count {
   max(@saved.share(total, @name), @memory.unsaved.share(total, @name))
 }
 
-// What the other devices are known to have added to a total, and all that this one has.
-fn Device.known_sum(self, total: Total) -> i128 {
-  @saved.sum(total) - @saved.share(total, @name) + @own_share(total)
+// The copy of a story that the next step is played on.
+spec fn Device.session(self, name: Text) -> Story {
+  @memory.unsaved.stories.get(name) else @saved.story(name)
+}
+
+// A session stays on the branch that it began on, whatever has reached the disk since.
+fn Device.current_story(self, name: Text) -> Story {
+  claim identical(result, @session(name))
+
+  @memory.unsaved.stories.get(name) else @saved.story(name)
+}
+
+// The saved sum, and what this device has added since it saved.
+spec fn Device.counted(self, total: Total) -> Int {
+  @saved.sum(total) + max(@memory.unsaved.share(total, @name) - @saved.share(total, @name), 0)
 }
 
 spec fn Device.funds(self, wallet: Wallet) -> Int {
   wallet.opening
-    + @known_sum(:earned(wallet.id))
+    + @counted(:earned(wallet.id))
     + wallet.payers.sum(payer => payer.due(@session(payer.story)))
-    - @known_sum(:spent(wallet.id))
+    - @counted(:spent(wallet.id))
     - inventory.charges_with(@saved.inventory, @memory.unsaved.inventory, wallet.id)
+}
+
+// What the other devices are known to have added to a total, and all that this one has.
+fn Device.known_sum(self, total: Total) -> i128 {
+  @saved.sum(total) - @saved.share(total, @name) + @own_share(total)
 }
 
 // Counts the save, with whatever has synced in, and the unsaved play.
 pub fn Device.balance(self, wallet: Wallet) -> i128 {
   claim result == @funds(wallet)
 
-  payouts = wallet.payers.sum(payer => payer.payout(@session(payer.story)))
+  payouts = wallet.payers.sum(payer => payer.payout(@current_story(payer.story)))
   earned = wallet.opening + @known_sum(:earned(wallet.id)) + payouts
   prices = @saved.inventory.charged_with(@memory.unsaved.inventory, wallet.id)
   earned - @known_sum(:spent(wallet.id)) - prices
 }
 
 pub fn Device.owns(self, item: Item) -> Bool {
-  @saved.inventory.has(item) or @memory.unsaved.inventory.has(item)
-}
+  claim result == (@saved.inventory.items.has(item) or @memory.unsaved.inventory.items.has(item))
 
-// The copy of a story that the next step is played on.
-fn Device.session(self, name: Text) -> Story {
-  @memory.unsaved.stories.get(name) else @saved.story(name)
+  @saved.inventory.has(item) or @memory.unsaved.inventory.has(item)
 }
 
 // Each story that's being played knows of all the writes that this device has saved.
@@ -266,8 +280,7 @@ pub fn Device.play(edit self, play: Play) {
     :collect(item) => @memory.unsaved.inventory.collect(item)
     :add(name, amount) => @add(:field(name), amount)
     :advance(name, opening, step) => {
-      // A session stays on the branch that it began on, whatever has reached the disk since.
-      var playing = @session(name)
+      var playing = @current_story(name)
       rivals.advance(edit playing, @name, opening, step) catch _ { fail Refusal.diverged }
       @memory.unsaved.stories[name] = playing
     }

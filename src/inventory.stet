@@ -133,8 +133,7 @@ spec fn extra_charges(
 }
 
 pub spec fn charges_with(inventory: Inventory, other: Inventory, wallet: WalletId) -> Int {
-  charges(inventory, wallet) + other.payments.entry_list()
-    .sum(entry => extra_charge(inventory.payments.get(entry.key), entry.value, wallet))
+  charges(inventory, wallet) + extra_charges(inventory, other.payments.entry_list(), wallet)
 }
 
 // What `charged` would be after a merge with `other`. It's asked at each spend, so it copies
