@@ -38,12 +38,16 @@ word that starts with `#` begins a comment.
 | `collection NAME` | Every item is kept. |
 | `total NAME` | What each device added is counted once. |
 | `story NAME FIELD=OPENING...` | These linked fields stay together, one branch at a time. |
+| `wallet NAME OPENING` | It starts with OPENING, once. What each device earned and spent is counted once. |
+| `pays STORY FIELD WALLET` | That field of the story holds what its branch has paid the wallet so far. |
 | `device NAME` | It starts online. For a cloud, declare one that nobody plays on. |
 
 | Event | What happens |
 |-|-|
 | `DEVICE: score FIELD N`, `collect FIELD ITEM`, `add FIELD N` | The player makes progress, which isn't saved yet. |
 | `DEVICE: advance STORY FIELD=VALUE...` | The player takes one step in a story. |
+| `DEVICE: earn WALLET N`, `spend WALLET N` | The player gains or spends coins. |
+| `DEVICE: buy WALLET N COLLECTION ITEM` | The player pays N and collects the item. The two are saved or lost together. |
 | `DEVICE: save` | Progress is recorded, and from then on can sync. |
 | `DEVICE: crash` | The device loses all that isn't saved, and starts again. |
 | `DEVICE: offline`, `online` | It leaves or joins the network. |
@@ -65,19 +69,41 @@ This has a limit. A branch that took more steps to reach a scene than the other 
 since you may have gone back there on purpose. So you're asked to choose between "cave, lair" and
 "lair, hoard, home".
 
+## Wallets
+A wallet prints as `30 (earned 150, spent 120)`. Earned is the opening, all earnings and what stories
+pay. Spent is all spending and prices. A device refuses to pay more than it knows the wallet to hold,
+or to buy an item that it has. Devices that spend the same coins apart keep all that they bought, and
+the balance goes below zero.
+
+An item that's bought on two devices is charged once, and a quest that's finished on two pays once. A
+wallet never brings a question. NOTES.md says which price counts, and what a diverged story pays.
+
+N runs from 1, and an opening or a paying field from 0, up to 2^63 - 1. A `pays` line comes after its
+story and its wallet, and a field can have only one. That field's values have to be in plain digits,
+with no leading zero.
+
 ## Where things are
 A node's rules are in src/device.stet, and the merge is in src/save.stet and the modules that it
-imports. src/rivals.stet decides when to ask. src/network.stet and src/world.stet are the simulation.
-The rules about all devices together are claims on `World`. Only their proofs use src/ledger.stet,
-src/history.stet and src/receipts.stet.
+imports. src/rivals.stet decides when to ask, and src/wallet.stet works out what a wallet holds.
+src/network.stet and src/world.stet are the simulation. The rules about all devices together are claims
+on `World`. Only their proofs use src/ledger.stet, src/history.stet and src/receipts.stet.
 
 ## What's proved
 These hold for each device, whatever it's told to do and whatever it's sent:
 - No play, save, crash, sync or choice worsens a saved best score, loses a saved item, lowers what has
   been counted for any device, or changes a branch that it keeps. A merge gives the better score, and
   all the items of both sides.
-- A score, an item, an amount or a step that's played is noted in its own field and no other. It's
-  only refused if the total would overflow or the story has diverged, and then nothing changes.
+- A score, an item, an amount, a purchase or a step that's played is noted in its own fields and no
+  others. It's refused exactly when the item to buy is owned, the wallet doesn't hold enough, the total
+  would overflow or the story has diverged. The first of those is the reason, and nothing changes.
+- A `spend` or a `buy` takes exactly its amount from the balance that its device knows, and never
+  takes that below zero.
+- An item has at most one payment, and no payment is there without its item. A merge keeps the one from
+  the first wallet, at the lowest price. Nothing, not even a choice, leaves a saved purchase unpaid or
+  takes its item back.
+- A wallet's earned is exactly its opening, the earnings and what stories pay, and its spent is the
+  spendings and the payments. A story that has begun pays it from one branch: of those that are behind
+  no other, the one that pays it least.
 - Saving merges all that was noted into the save, and only what's saved is sent. Neither a sync nor a
   question disturbs unsaved play, and a sync doesn't change a question that's open.
 - A merge keeps each story branch whole, and drops one only if the other side has replaced it. Playing
@@ -103,8 +129,9 @@ late, repeated or out of order:
   ever counts more than that for another.
 - Two different branches of a story are never saved with the same stamp, which is how a merge tells
   them apart. A session's latest step reaches the disk at its next save or choice, unless it crashes.
-- When a sync ends, the online devices hold the same scores, items, counts and branches.
-- When the closing sync ends, every device's total counts each saved minute exactly once.
+- When a sync ends, the online devices hold the same scores, items, payments, counts and branches.
+- When the closing sync ends, every device's total counts each saved minute exactly once, and each of
+  its wallets does the same for each saved `earn` and `spend`.
 
 The proofs stop at `World`, which is given acts and holds saves. They're about calls that return, so
 they don't rule out a panic or a sync that never ends. They read a save by the same small lookups as
@@ -112,13 +139,14 @@ the code, such as `Save.story` and `Tally.share`.
 
 ## What's only tested
 - That a sync ends, which depends on the network's luck, and that nothing panics.
-- That between syncs a device holds exactly what it has heard of, and so that no score or item
-  appears that nobody played. Random runs, with two fields of each kind, are compared with a model that
-  keeps one diary of all that was saved.
+- That between syncs a device holds exactly what it has heard of, and so that no score, item or
+  payment appears that nobody played. Random runs, with two fields of each kind, are compared with a
+  model that keeps one diary of all that was saved.
 - That a whole game has the same rivals however its values and devices are spelled, and the order and
   labels of the rivals.
 - That the question which a choice answers is the one that was last printed.
-- Reading scripts and turning their lines into acts, what's printed, and the prompt.
+- Reading scripts and turning their lines into acts, what's printed, and the prompt. That includes
+  which wallet was declared first, and which fields pay it.
 - How often the network loses, delays and repeats packets, and that an offline device is cut off.
 
 A simulated disk write happens whole or not at all, and packets are never corrupted or forged.
@@ -129,3 +157,7 @@ of a story's steps, with the save's size times the number of syncs, and with the
 devices. Each of these takes 1 to 3 seconds: 10,000 steps in one story, 3,000 items with a sync after
 each, and 100 devices that all diverge. A story whose routes part and meet 200 times takes 0.1 seconds,
 and 5,000 times about 15. An offer to a device that's away costs the same for any save.
+
+100,000 earnings and spendings, with a sync after every tenth, take 0.2 seconds, or about 18 if the save
+also holds 1,000 bought items. Each `spend` or `buy` adds up the prices of all that was bought, so 50,000
+purchases take 4 to 8 seconds.
