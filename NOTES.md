@@ -1,7 +1,7 @@
 # Notes
 
 ## Open questions about the spec
-- **Is a step that changes no field an "unsaved step" when a wallet is judged?** Here, yes, since it holds the session on its branch. So until the device saves, it can't spend what a branch that synced in meanwhile pays. The alternative is to count the saved story until a field really changes.
+- **What should `import` do when DEVICE has saved something that OTHER lacks?** The ticket says that DEVICE's save becomes a copy, but a copy would then worsen a best score, lose minutes, items or coins, or discard a branch unasked (rules 1, 2, 4, 5, 9 and 10). Peers don't resend what a device has confirmed, so it would break rule 7 too. Here those rules win: DEVICE gains all of OTHER's save and keeps its own progress, as in a sync, so `show` may differ on the two. The alternative that also keeps the rules is to refuse such an import.
 
 ## Rules that must always hold
 1. My best scores never get worse.
@@ -15,6 +15,8 @@
 9. Every coin that I saved earning or spending counts exactly once, and a story pays me from one branch only.
 10. I never pay twice for an item, or pay without having it. Choosing a branch never takes back what I bought.
 11. No `spend` or `buy` takes the balance that its device knows below zero.
+12. Importing changes nothing on the device that I import from.
+13. Play that I haven't saved never leaves its device.
 
 ## Other rules
 - A branch is behind another if the other was at its ending, after at least as many steps, and played on from there. An ending is the values of all of the story's fields. Steps are counted from the opening, and neither a choice nor a step that changes nothing counts.
@@ -36,9 +38,13 @@
 - A story pays what its ending's fields say, or its opening's if it hasn't begun. While it has diverged, each wallet counts the least that any listed branch pays it in all, so two wallets may go by different branches. A step may lower a paying field, and is never refused for that.
 - Devices that spend the same coins apart keep all that they bought. The balance stays below zero until earnings cover it.
 - A device judges a `spend` or a `buy` by its save, with whatever has synced in, and its unsaved play. A story with unsaved steps counts by the branch that its session is on.
+- When a wallet is judged, a step that changes no field counts as an unsaved step. So until the device saves, it can't spend what a branch that arrived meanwhile pays.
 - The first refusal that applies is reported: the item is already owned, whether bought or collected; the wallet doesn't hold enough; the device's `earn`s, or its `spend`s, in that wallet would pass 2^63 - 1. Prices don't count toward that limit.
 - A wallet's opening and an N are read like any other number, so `+7` and `007` will do. Only a paying field has to be in plain digits. If its opening value isn't, the mistake is reported at the `pays` line.
 - `--random` only spends what its device can afford, and only buys what it doesn't have.
+- An import merges what OTHER has saved into DEVICE's save, which makes that a copy unless DEVICE had saved something that OTHER lacks. It's saved at once, and later syncs pass it on. What it brings counts as having synced in.
+- An import works online or offline, prints nothing and doesn't use the network. It neither saves nor disturbs DEVICE's unsaved play, leaves DEVICE's open questions open, and brings none of OTHER's.
+- Importing from an undeclared device, or from the device itself, is a mistake in the script. `--random` makes up no imports.
 - A crash forgets the question, so it has to be shown again before it's answered.
 - A refused line is reported and changes nothing. The script goes on, and the exit code is still 0.
 - A mistake in a script is reported before any of it runs.
