@@ -31,7 +31,7 @@ pub spec fn Play.adds_to(self, total: Total) -> Int {
   }
 }
 
-// All that can happen on a device, apart from a sync.
+// All that can happen on a device, apart from a sync or an import.
 pub type Act = play(Play) | save | crash | ask(story: Text) | choose(story: Text, at: Int)
 
 pub table Refusal | message: Str {
@@ -531,6 +531,17 @@ pub fn Device.offers(self, peers: [DeviceName]) -> List<Packet> {
   waiting.map(peer => Packet { from: @name, to: peer, message: @offer() })
 }
 
+// Merges in another device's save, which came by the network or by cable. Copying it over this one
+// would lose whatever was only saved here.
+pub fn Device.take_in(edit self, other: Save) {
+  before = @saved
+  @saved.edit_value(saved => saved.merge(other))
+  proof save.equal_saves_keep_progress(@saved, before)
+
+  // What's new here is passed on, so progress reaches devices that are never online together.
+  if @saved != before { @revision += 1 }
+}
+
 // Returns the reply, if there is one.
 pub fn Device.receive(edit self, packet: Packet) -> Packet? {
   claim if packet.message is :offer(_, offered) {
@@ -559,12 +570,7 @@ pub fn Device.receive(edit self, packet: Packet) -> Packet? {
 
   match packet.message {
     :offer(revision, offered) => {
-      before = @saved
-      @saved.edit_value(saved => saved.merge(offered.value))
-      proof save.equal_saves_keep_progress(@saved, before)
-
-      // What's new here is passed on, so progress reaches devices that are never online together.
-      if @saved != before { @revision += 1 }
+      @take_in(offered.value)
       Packet { from: @name, to: packet.from, message: :confirm(revision) }
     }
     :confirm(revision) => {

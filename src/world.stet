@@ -113,6 +113,14 @@ pub fn World.act(edit self, name: DeviceName, act: Act) {
   @saves = proof_only(@saves + [disk_of(@devices, name)])
 }
 
+// Brings `source`'s save to `name` by cable, so it doesn't matter who is online.
+pub fn World.import_save(edit self, name: DeviceName, source: DeviceName) {
+  require @devices.has(name) and @devices.has(source) and name != source
+
+  saved = copy @devices[source].saved  // This only shares it.
+  @devices[name].take_in(saved)
+}
+
 pub fn World.set_conditions(edit self, conditions: Conditions) { @network.conditions = conditions }
 
 fn World.offer(edit self, name: DeviceName, peers: [DeviceName]) {
