@@ -983,3 +983,268 @@ test "random lines with wallets can be replayed as a script" with scenarios {
       == output.lines().filter(line => not line.starts_with("> "))
   })
 }
+
+test "an import brings every kind of field, though both devices are offline" with scenarios {
+  text = """
+    best high_score highest
+    collection gear
+    total minutes
+    story war chapter=1 gold=0
+    wallet coins 100
+    pays war gold coins
+    device console
+    device phone
+    network loss=0 delay=0 repeat=0
+    console: offline
+    phone: offline
+    console: score high_score 900
+    console: add minutes 40
+    console: advance war chapter=2 gold=50
+    console: buy coins 120 gear sword
+    console: save
+    phone: import console
+    phone: show
+    phone: buy coins 10 gear sword
+    phone: spend coins 31
+    phone: advance war chapter=3 gold=80
+    phone: add minutes 25
+    console: add minutes 5
+    """
+  expected = """
+    phone:
+      high_score  900
+      gear        sword
+      minutes     40 (console 40)
+      war         chapter=2 gold=50
+      coins       30 (earned 150, spent 120)
+    Line 19 was refused: that item is already owned.
+    Line 20 was refused: that wallet doesn't hold enough.
+    Synced 2 devices. Packets so far: 12 sent, 0 lost, 0 repeated.
+    Merged save:
+      high_score  900
+      gear        sword
+      minutes     70 (console 45, phone 25)
+      war         chapter=3 gold=80
+      coins       60 (earned 180, spent 120)
+    """
+  expect_output(text, expected)
+}
+
+test "an import brings only what's saved at that moment" with scenarios {
+  text = """
+    collection gear
+    total minutes
+    device console
+    device phone
+    network loss=0 delay=0 repeat=0
+    console: add minutes 40
+    console: save
+    console: add minutes 10
+    console: collect gear shield
+    phone: import console
+    phone: show
+    console: show
+    console: save
+    phone: show
+    phone: import console
+    phone: import console
+    phone: show
+    phone: add minutes 3
+    console: add minutes 2
+    """
+  expected = """
+    phone:
+      gear     -
+      minutes  40 (console 40)
+    console (without its unsaved progress):
+      gear     -
+      minutes  40 (console 40)
+    phone:
+      gear     -
+      minutes  40 (console 40)
+    phone:
+      gear     shield
+      minutes  50 (console 50)
+    Synced 2 devices. Packets so far: 12 sent, 0 lost, 0 repeated.
+    Merged save:
+      gear     shield
+      minutes  55 (console 52, phone 3)
+    """
+  expect_output(text, expected)
+}
+
+test "an import survives a crash, and leaves unsaved play unsaved" with scenarios {
+  text = """
+    collection gear
+    total minutes
+    device console
+    device phone
+    console: add minutes 40
+    console: save
+    phone: add minutes 7
+    phone: import console
+    phone: crash
+    phone: show
+    console: collect gear sword
+    console: save
+    phone: add minutes 9
+    phone: collect gear map
+    phone: import console
+    phone: show
+    phone: save
+    phone: show
+    console: show
+    console: add minutes 1
+    """
+  expected = """
+    phone:
+      gear     -
+      minutes  40 (console 40)
+    phone (without its unsaved progress):
+      gear     sword
+      minutes  40 (console 40)
+    phone:
+      gear     map, sword
+      minutes  49 (console 40, phone 9)
+    console:
+      gear     sword
+      minutes  40 (console 40)
+    Synced 2 devices. Packets so far: 21 sent, 3 lost, 4 repeated.
+    Merged save:
+      gear     map, sword
+      minutes  50 (console 41, phone 9)
+    """
+  expect_output(text, expected)
+}
+
+test "an import brings rivals but no question, and leaves an open one open" with scenarios {
+  text = """
+    total minutes
+    story war ally=none reward=none
+    device console
+    device handheld
+    device phone
+    network loss=0 delay=0 repeat=0
+    phone: offline
+    console: advance war ally=crown reward=sword
+    console: save
+    handheld: advance war ally=rebels reward=bow
+    handheld: save
+    sync
+    console: show
+    phone: import console
+    phone: choose war 2
+    phone: show
+    console: add minutes 15
+    console: save
+    phone: import console
+    phone: choose war 2
+    phone: show
+    console: add minutes 5
+    handheld: add minutes 8
+    """
+  expected = """
+    console:
+      minutes  0
+      war      has diverged:
+        1) ally=crown reward=sword (played on console)
+        2) ally=rebels reward=bow (played on handheld)
+    Line 15 was refused: no choice has been shown for that story.
+    phone:
+      minutes  0
+      war      has diverged:
+        1) ally=crown reward=sword (played on console)
+        2) ally=rebels reward=bow (played on handheld)
+    phone:
+      minutes  15 (console 15)
+      war      ally=rebels reward=bow
+    Synced 3 devices. Packets so far: 54 sent, 0 lost, 0 repeated.
+    Merged save:
+      minutes  28 (console 20, handheld 8)
+      war      ally=rebels reward=bow
+    """
+  expect_output(text, expected)
+}
+
+test "a sync passes an import on, and its minutes count once" with scenarios {
+  text = """
+    collection achievements
+    total minutes
+    device console
+    device phone
+    device cloud
+    network loss=0 delay=0 repeat=0
+    console: offline
+    console: collect achievements knighted
+    console: add minutes 90
+    console: save
+    phone: import console
+    phone: add minutes 10
+    phone: save
+    console: add minutes 30
+    console: save
+    sync
+    cloud: show
+    console: show
+    """
+  expected = """
+    cloud:
+      achievements  knighted
+      minutes       100 (console 90, phone 10)
+    console:
+      achievements  knighted
+      minutes       120 (console 120)
+    Synced 3 devices. Packets so far: 45 sent, 0 lost, 0 repeated.
+    Merged save:
+      achievements  knighted
+      minutes       130 (console 120, phone 10)
+    """
+  expect_output(text, expected)
+}
+
+test "a save can be imported, played on and imported back" with scenarios {
+  text = """
+    total minutes
+    story quest at=start
+    wallet coins 50
+    device console
+    device phone
+    network loss=0 delay=0 repeat=0
+    console: advance quest at=cave
+    console: add minutes 20
+    console: earn coins 30
+    console: save
+    phone: import console
+    phone: advance quest at=lair
+    phone: add minutes 15
+    phone: spend coins 70
+    phone: save
+    console: import phone
+    console: show
+    console: advance quest at=hoard
+    console: add minutes 5
+    phone: earn coins 4
+    """
+  expected = """
+    console:
+      minutes  35 (console 20, phone 15)
+      quest    at=lair
+      coins    10 (earned 80, spent 70)
+    Synced 2 devices. Packets so far: 12 sent, 0 lost, 0 repeated.
+    Merged save:
+      minutes  40 (console 25, phone 15)
+      quest    at=hoard
+      coins    14 (earned 84, spent 70)
+    """
+  expect_output(text, expected)
+}
+
+test "an import from an unknown device, or from itself, is a mistake" with scenarios {
+  source = each("tablet", "phone")
+  text = "total minutes\ndevice console\ndevice phone\nphone: show\nphone: import {source}\n"
+  with_script(text, () => {
+    result = run_command("script")
+    expect result.exit_code == 2 and result.stdout == ""
+    expect result.stderr.starts_with("savemerge: line 5: ")
+  })
+}

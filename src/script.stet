@@ -18,6 +18,7 @@ pub type Action =
   | go_online
   | show
   | choose(story: Text, at: Int)
+  | import_save(source: DeviceName)
 
 pub type Event = act(DeviceName, Action) | network(Conditions) | wait(rounds: Count) | sync
 
@@ -72,6 +73,10 @@ fn Script.add_device(edit self, name: Str) {
   @check_not_begun("devices")
   if @devices.has(name) { fail mistake("the device '{name}' is already declared") }
   @devices.push(name)
+}
+
+fn Script.check_device(self, name: Str) {
+  if not @devices.has(name) { fail mistake("no device is called '{name}'") }
 }
 
 fn Script.kind(self, name: Str) -> read Kind {
@@ -135,7 +140,7 @@ fn Script.parse_advance(self, name: Str, words: [Str]) -> Play {
   :advance(name, plot.opening, step)
 }
 
-fn Script.parse_action(self, words: [Str]) -> Action {
+fn Script.parse_action(self, actor: Str, words: [Str]) -> Action {
   match words {
     ["score", name, score] => {
       :best(goal) = @kind(name) else fail mistake("'{name}' isn't a best score")
@@ -155,6 +160,11 @@ fn Script.parse_action(self, words: [Str]) -> Action {
       _ = @plot(name)
       :choose(name, parse_int(number, 1) - 1)
     }
+    ["import", source] => {
+      @check_device(source)
+      if source == actor { fail mistake("'{actor}' can't import from itself") }
+      :import_save(source)
+    }
     ["save"] => :save
     ["crash"] => :crash
     ["offline"] => :go_offline
@@ -163,7 +173,7 @@ fn Script.parse_action(self, words: [Str]) -> Action {
     else => fail mistake(
       "expected score FIELD N, collect FIELD ITEM, add FIELD N, advance STORY NAME=VALUE..., "
         + "earn WALLET N, spend WALLET N, buy WALLET N COLLECTION ITEM, "
-        + "choose STORY N, save, crash, offline, online or show"
+        + "choose STORY N, import DEVICE, save, crash, offline, online or show"
     )
   }
 }
@@ -212,8 +222,8 @@ fn Script.parse_line(edit self, words: [Str]) -> Event? {
           + "wallet NAME OPENING, pays STORY FIELD WALLET, "
           + "device NAME, network NAME=PERCENT..., wait N, sync or DEVICE: ACTION"
       )
-      if not @devices.has(name) { fail mistake("no device is called '{name}'") }
-      return :act(name, @parse_action(words[1..]))
+      @check_device(name)
+      return :act(name, @parse_action(name, words[1..]))
     }
   }
 

@@ -76,6 +76,13 @@ test "a wallet's lines have to keep their form" {
   expect complaint("phone: {verb} minutes 1") == "'minutes' isn't a wallet"
 }
 
+test "an import names one other device" {
+  expect events("device tv\nphone: import tv") == on_phone(:import_save("tv"))
+  expect complaint("phone: import tv") == "no device is called 'tv'"
+  expect complaint("phone: import phone") == "'phone' can't import from itself"
+  expect complaint("device tv\nphone: import {each("", "tv tv")}").contains("import DEVICE")
+}
+
 const job = "story job pay=0 tip=5\npays job pay gold\n"
 
 test "a field pays one wallet, which is declared before it" {

@@ -47,6 +47,7 @@ fn Simulation.act(edit self, name: DeviceName, action: Action) -> Text? {
     :go_online => @world.offline.swap_remove(name)
     :show => return @show(name, name)
     :choose(story, at) => @world.act(name, :choose(story, at))
+    :import_save(source) => @world.import_save(name, source)
   }
 
   none
