@@ -1248,3 +1248,74 @@ test "an import from an unknown device, or from itself, is a mistake" with scena
     expect result.stderr.starts_with("savemerge: line 5: ")
   })
 }
+
+// A copy would break the rules in NOTES.md here.
+test "an import loses nothing that only its own device had saved" with scenarios {
+  text = """
+    best points highest
+    collection gear
+    total minutes
+    story war ally=none
+    wallet coins 100
+    device console
+    device phone
+    console: score points 500
+    console: add minutes 40
+    console: buy coins 30 gear sword
+    console: advance war ally=crown
+    console: save
+    phone: score points 900
+    phone: add minutes 25
+    phone: earn coins 5
+    phone: buy coins 20 gear sword
+    phone: collect gear map
+    phone: advance war ally=rebels
+    phone: save
+    phone: import console
+    phone: show
+    console: show
+    """
+  both = """
+      points   900
+      gear     map, sword
+      minutes  65 (console 40, phone 25)
+      war      has diverged:
+        1) ally=crown (played on console)
+        2) ally=rebels (played on phone)
+      coins    85 (earned 105, spent 20)
+    """
+  with_script(text, () => {
+    expect printed(run_command("script")) == """
+      phone:
+      {both}
+      console:
+        points   500
+        gear     sword
+        minutes  40 (console 40)
+        war      ally=crown
+        coins    70 (earned 100, spent 30)
+      Merged save:
+      {both}
+      {prompt("war")}
+      """
+  })
+}
+
+test "importing an older save doesn't undo a choice" with scenarios {
+  lines = """
+    console: advance war ally=crown
+    console: save
+    phone: advance war ally=rebels
+    phone: save
+    console: import phone
+    phone: import console
+    phone: show
+    phone: choose war 2
+    phone: import console
+    phone: show
+    """
+  with_script(declarations + lines, () => {
+    chosen = "  badges  -\n  war     ally=rebels reward=none"
+    expect printed(run_command("script")).ends_with("phone:\n{chosen}\nMerged save:\n{chosen}")
+  })
+}

@@ -295,12 +295,21 @@ fn Model.offer(edit self, who: Int) {
   }
 }
 
+// It makes a copy, unless the device has heard of something that the source hasn't.
+fn Model.import_save(edit self, who: Int, from: Int) {
+  source = copy @players[from]
+  edit player = @players[who]
+  player.device.take_in(source.device.saved)
+  player.heard.add_all(source.heard)
+  if player.heard == source.heard { expect player.device.saved == source.device.saved }
+}
+
 fn Model.act(edit self, edit rng: random.Rng) {
   who = rng.below(names.size)
   number = rng.below(100)
   name = fields[rng.below(fields.size)]
   id = rng.below(paying.size)
-  match rng.below(25) {
+  match rng.below(26) {
     0 => {
       for goal in scores.Goal.all {
         @players[who].device.play(:score(scores.Field { name, goal }, number - 50))
@@ -338,6 +347,7 @@ fn Model.act(edit self, edit rng: random.Rng) {
     }
     19 => @pay(who, id, 1 + number % 6, none)
     20 | 21 => @pay(who, id, 1 + number % 6, Item { collection: name, name: "{rng.below(9)}" })
+    22 => @import_save(who, (who + 1 + number % 2) % names.size)
     else => if not @in_flight.is_empty() { @deliver(max(@in_flight.size - 1 - number % 4, 0)) }
   }
 }
