@@ -534,6 +534,10 @@ pub fn Device.offers(self, peers: [DeviceName]) -> List<Packet> {
 // Merges in another device's save, which came by the network or by cable. Copying it over this one
 // would lose whatever was only saved here.
 pub fn Device.take_in(edit self, other: Save) {
+  claim save.is_merge(@saved, old @saved, other)
+  claim identical(@memory, old @memory)
+  claim if save.is_up_to_date(old @saved, other, @name) { keeps_session(self, old self) }
+
   before = @saved
   @saved.edit_value(saved => saved.merge(other))
   proof save.equal_saves_keep_progress(@saved, before)

@@ -135,6 +135,12 @@ pub spec fn is_merge_but_for(left_out: Text, merged: Save, a: Save, b: Save) -> 
   }
 }
 
+// Merging in a save that has all of this one's progress makes a copy of it.
+pub proof fn merge_makes_a_copy(merged: Save, own: Save, other: Save) {
+  require is_merge(merged, own, other) and stamps_agree(own, other)
+  claim if keeps_progress(other, own) { is_same(merged, other) }
+}
+
 pub fn Save.merge(edit self, other: Save) {
   claim is_merge(self, old self, other)
   claim keeps_progress(self, old self) and keeps_progress(self, other)

@@ -117,8 +117,39 @@ pub fn World.act(edit self, name: DeviceName, act: Act) {
 pub fn World.import_save(edit self, name: DeviceName, source: DeviceName) {
   require @devices.has(name) and @devices.has(source) and name != source
 
+  // Only what's saved comes across. It makes a copy, unless that would lose progress.
+  claim save.is_merge(
+    @devices[name].saved,
+    (old @devices)[name].saved,
+    (old @devices)[source].saved,
+  )
+  claim if save.keeps_progress((old @devices)[source].saved, (old @devices)[name].saved) {
+    save.is_same(@devices[name].saved, @devices[source].saved)
+  }
+
+  // It disturbs no other device, no unsaved play and no question, and doesn't use the network.
+  claim every other: DeviceName {
+    other == name or identical(@devices.get(other), (old @devices).get(other))
+  }
+
+  claim keeps_sessions(@devices, old @devices) and identical(@ledger, old @ledger)
+  claim identical(@network, old @network) and identical(@offline, old @offline)
+
   saved = copy @devices[source].saved  // This only shares it.
+  prove history.includes(@saves, disk_of(@devices, source))
+  prove save.is_up_to_date(@devices[name].saved, saved, name)
+  prove save.stamps_agree(@devices[name].saved, saved)
   @devices[name].take_in(saved)
+  proof save.merge_makes_a_copy(@devices[name].saved, (old @devices)[name].saved, saved)
+  proof receipts.stay_true(@devices, old @devices)
+  prove every total: Total {
+    @devices[name].saved.share(total, name) == (old @devices)[name].saved.share(total, name)
+  }
+
+  prove counts_its_own(@devices[name], @ledger)
+  proof history.stays_sound(@saves, @devices, old @devices, name)
+  proof history.stamps_stay_unique(@saves, @devices, old @devices, name)
+  @saves = proof_only(@saves + [disk_of(@devices, name)])
 }
 
 pub fn World.set_conditions(edit self, conditions: Conditions) { @network.conditions = conditions }
