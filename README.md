@@ -53,6 +53,7 @@ word that starts with `#` begins a comment.
 | `DEVICE: offline`, `online` | It leaves or joins the network. |
 | `DEVICE: show` | Prints its save, with a number for each rival branch. |
 | `DEVICE: choose STORY N` | Keeps that branch of those that it last showed, and saves. |
+| `DEVICE: import OTHER` | Takes in what OTHER has saved, at once and by cable. |
 | `network loss=30 delay=50 repeat=20` | Sets any of these chances, from 0 to 99%. These are the defaults. |
 | `wait N` | The network runs for N rounds. |
 | `sync` | The network runs until the online devices agree. |
@@ -82,6 +83,14 @@ N runs from 1, and an opening or a paying field from 0, up to 2^63 - 1. A `pays`
 story and its wallet, and a field can have only one. That field's values have to be in plain digits,
 with no leading zero.
 
+## Importing
+`phone: import console` brings every field of the console's save to the phone, whether or not they're
+online, and prints nothing. It's saved there, and later syncs pass it on. The console's unsaved play
+and open questions stay behind, and the phone's own are undisturbed. `--random` makes up no imports.
+
+The phone's save becomes a copy of the console's, unless the phone had saved something that the console
+lacks. Then it keeps that too, as it would in a sync, so an import never loses progress.
+
 ## Where things are
 A node's rules are in src/device.stet, and the merge is in src/save.stet and the modules that it
 imports. src/rivals.stet decides when to ask, and src/wallet.stet works out what a wallet holds.
@@ -90,9 +99,9 @@ on `World`. Only their proofs use src/ledger.stet, src/history.stet and src/rece
 
 ## What's proved
 These hold for each device, whatever it's told to do and whatever it's sent:
-- No play, save, crash, sync or choice worsens a saved best score, loses a saved item, lowers what has
-  been counted for any device, or changes a branch that it keeps. A merge gives the better score, and
-  all the items of both sides.
+- No play, save, crash, sync, import or choice worsens a saved best score, loses a saved item, lowers
+  what has been counted for any device, or changes a branch that it keeps. A merge gives the better
+  score, and all the items of both sides.
 - A score, an item, an amount, a purchase or a step that's played is noted in its own fields and no
   others. It's refused exactly when the item to buy is owned, the wallet doesn't hold enough, the total
   would overflow or the story has diverged. The first of those is the reason, and nothing changes.
@@ -129,13 +138,17 @@ late, repeated or out of order:
   ever counts more than that for another.
 - Two different branches of a story are never saved with the same stamp, which is how a merge tells
   them apart. A session's latest step reaches the disk at its next save or choice, unless it crashes.
+- An import merges in just what its source has saved. If the source has all of the device's saved
+  progress, the two then hold the same scores, items, payments, counts and branches.
+- An import changes nothing on its source or on any third device, and nothing in the network or in who
+  is online. It leaves its own device's unsaved play and open questions as they were.
 - When a sync ends, the online devices hold the same scores, items, payments, counts and branches.
 - When the closing sync ends, every device's total counts each saved minute exactly once, and each of
   its wallets does the same for each saved `earn` and `spend`.
 
-The proofs stop at `World`, which is given acts and holds saves. They're about calls that return, so
-they don't rule out a panic or a sync that never ends. They read a save by the same small lookups as
-the code, such as `Save.story` and `Tally.share`.
+The proofs stop at `World`, which is given acts and imports, and holds saves. They're about calls that
+return, so they don't rule out a panic or a sync that never ends. They read a save by the same small
+lookups as the code, such as `Save.story` and `Tally.share`.
 
 ## What's only tested
 - That a sync ends, which depends on the network's luck, and that nothing panics.
@@ -145,8 +158,8 @@ the code, such as `Save.story` and `Tally.share`.
 - That a whole game has the same rivals however its values and devices are spelled, and the order and
   labels of the rivals.
 - That the question which a choice answers is the one that was last printed.
-- Reading scripts and turning their lines into acts, what's printed, and the prompt. That includes
-  which wallet was declared first, and which fields pay it.
+- Reading scripts and turning their lines into acts and imports, what's printed, and the prompt. That
+  includes which wallet was declared first, and which fields pay it.
 - How often the network loses, delays and repeats packets, and that an offline device is cut off.
 
 A simulated disk write happens whole or not at all, and packets are never corrupted or forged.
@@ -161,3 +174,6 @@ and 5,000 times about 15. An offer to a device that's away costs the same for an
 100,000 earnings and spendings, with a sync after every tenth, take 0.2 seconds, or about 18 if the save
 also holds 1,000 bought items. Each `spend` or `buy` adds up the prices of all that was bought, so 50,000
 purchases take 4 to 8 seconds.
+
+An import merges whole saves too. 100,000 imports of a small save take 0.1 seconds, 3,000 items with an
+import after each take 0.3, and 20,000 take about 13.
