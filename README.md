@@ -98,6 +98,10 @@ src/network.stet and src/world.stet are the simulation. The rules about all devi
 on `World`. Only their proofs use src/ledger.stet, src/history.stet and src/receipts.stet.
 
 ## What's proved
+A device judges play by its save and its unsaved play. Once it has an unsaved step in a story, even one
+that changes no field, it goes by that branch until it saves or crashes, whatever arrives meanwhile. So
+it may take a step though `show` lists rivals, or spend coins that `show` says are gone.
+
 These hold for each device, whatever it's told to do and whatever it's sent:
 - No play, save, crash, sync, import or choice worsens a saved best score, loses a saved item, lowers
   what has been counted for any device, or changes a branch that it keeps. A merge gives the better
@@ -120,24 +124,25 @@ These hold for each device, whatever it's told to do and whatever it's sent:
 - A story that has begun always has a branch.
 - A step adds one scene to the whole path of a longest branch, or to the opening, and takes all the
   fields that it doesn't set from there. One that changes no field adds none.
-- There's a question exactly when two branches that are behind no other end differently. It lists no
-  branch that's behind another. It covers only branches that it lists, ones that end the same, and ones
-  that are behind another.
+- There's a question exactly when two branches that are behind no other end differently. It lists each
+  such ending once, and no branch that's behind another.
 - A step remembers the scene that it was played from, and all that the branches it replaces did, each
   with its count of steps. A choice remembers those of the branches that end as the chosen one does and
-  are behind no other, and of the branches behind these. Neither remembers anything else.
-- A step back to an earlier scene is only behind a branch that played on from there after more steps
-  than any that the step replaced had taken. So nothing that was played before the step can undo it.
-- Choosing a listed branch of an open question succeeds, and saves that branch in place of those that
-  the question covered. It keeps every other branch, unless the player's own unsaved steps carried on
-  from it. Every other field, and every other story, is saved as usual.
+  are behind no other, and of the branches directly behind these. Neither remembers anything else.
+- Going back to an earlier scene is never undone by a visit to it from before two routes parted. It can
+  be undone, unasked, by another route that took at least as many steps to get there and played on,
+  even if that was played first.
+- Choosing a listed branch of an open question succeeds. It saves that branch in place of all that the
+  story had when the question was asked, listed or not. It keeps the player's unsaved steps, and any
+  branch that has come since, unless those steps carried on from it. Every other field, and every other
+  story, is saved as usual.
 
 These hold for any number of devices together, whenever they crash, and whichever packets are lost,
 late, repeated or out of order:
 - Each device's own count is exactly what was added on it and saved before it next crashed. No device
   ever counts more than that for another.
-- Two different branches of a story are never saved with the same stamp, which is how a merge tells
-  them apart. A session's latest step reaches the disk at its next save or choice, unless it crashes.
+- A merge never mistakes one branch of a story for another. A device's latest step is saved at its next
+  save or choice, unless it crashes first.
 - An import merges in just what its source has saved. If the source has all of the device's saved
   progress, the two then hold the same scores, items, payments, counts and branches.
 - An import changes nothing on its source or on any third device, and nothing in the network or in who
@@ -146,9 +151,9 @@ late, repeated or out of order:
 - When the closing sync ends, every device's total counts each saved minute exactly once, and each of
   its wallets does the same for each saved `earn` and `spend`.
 
-The proofs stop at `World`, which is given acts and imports, and holds saves. They're about calls that
-return, so they don't rule out a panic or a sync that never ends. They read a save by the same small
-lookups as the code, such as `Save.story` and `Tally.share`.
+The proofs cover the simulated devices and network (`World`), and not the command that drives them.
+They don't rule out a panic or a sync that never ends. They read a save by the same small lookups as the
+code, such as `Save.story` and `Tally.share`.
 
 ## What's only tested
 - That a sync ends, which depends on the network's luck, and that nothing panics.
