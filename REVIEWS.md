@@ -43,3 +43,70 @@ Each of these follows a rule or a limit that's written down, but could hurt a us
 
 A small point of wording: NOTES.md's "alphabetical order" is by character code, so `Zoo` is listed
 before `apple`.
+
+## 2027-01-07, a second review, of what the first left out
+**One bug was found: a long story with many fields takes minutes.** No data was lost, and nothing
+panicked.
+
+### The bug
+One device plays 10,000 steps of a story that has 100 fields, and each step sets one of them:
+
+    awk -v F=100 -v N=10000 'BEGIN {
+      printf "story q"; for (i = 0; i < F; i++) printf " f%d=0", i
+      print "\ndevice a"
+      for (i = 0; i < N; i++) print "a: advance q f" i % F "=" i + 1
+    }' > wide.txt
+    tmp/main wide.txt
+
+This should take seconds. README.md gives 1 to 3 for "10,000 steps in one story", and doesn't say that
+the number of fields matters. The ticket on being behind asks for seconds too, and NOTES.md sets no limit
+on a game's size. There's one device, so there's nothing to send and no rival.
+
+The program prints the right save, but only after 136 seconds. A campaign of quest flags that are each
+set once (F = N) is as bad, with far fewer steps. These are single runs, one at a time:
+
+| Fields (F) | Steps (N) | Seconds | Memory |
+|-|-|-|-|
+| 1 | 10,000 | 1.7 | 13 MB |
+| 10 | 10,000 | 16 | 16 MB |
+| 50 | 10,000 | 77 | 67 MB |
+| 100 | 10,000 | 136 | 124 MB |
+| 1,000 | 1,000 | 11 | 120 MB |
+| 2,000 | 2,000 | 77 | 466 MB |
+| 3,000 | 3,000 | 265 | 1,043 MB |
+
+### What else was tried
+- 6,000 random scripts on 2 to 6 devices that go offline while the network loses, delays and repeats
+  packets, with imports, crashes and 17,000 choices. They were checked for harm, and not against the
+  rules. No device showed unsaved play, lost a score, an item or a minute, or heard anything while it was
+  offline. No ending mixed two branches, every saved step led to a branch that was kept or was rejected by
+  name, and the closing totals and balances were exact. No scene came twice in these scripts.
+- The prompt on a real terminal, with two questions, Ctrl-D and Ctrl-C; odd options and seeds; and a
+  script that's read from a pipe.
+- `--random 300000` (11 seconds), 50,000 spends from a wallet that 1,000 stories pay (10), and 1,000
+  syncs of 500 items on 10 devices (16).
+
+### For the owner to decide
+Each of these follows a rule that's written down, but could hurt a user. The first two use
+`story q at=start`, with a console, a phone and a handheld.
+
+1. **Two devices can choose opposite endings, and not be asked again.** NOTES.md says, with no exception,
+   "Two devices that choose differently before they sync are asked again." The console saves cave, lair,
+   and the phone saves cave. The handheld saves lair, and the phone imports it. The handheld goes on to
+   road, cave and saves, and the console imports it. Both `show` the same two endings, lair and cave. The
+   console chooses lair, the phone chooses cave, and nobody plays on. The merged save is `at=lair`, with
+   no question, though without the two choices there is one. Rule 6 gives this, since the phone's cave is
+   behind the console's lair. The two rules can't both hold here. Which should give way?
+2. **A choice discards a branch that was never listed.** The console saves cave, lair, hoard, the
+   handheld road, lair, and the phone town. They sync, and the phone is shown only hoard and town. It
+   chooses town, and the handheld's lair is gone, though the player might have wanted it. The owner settled
+   it this way in the ticket on wallets, but SPEC.md and rule 5 still promise, with no exception, that
+   an unshown branch is kept. Only their wording is in question.
+3. **A player can keep what both branches' rewards bought.** Let one field of a story pay gold, and
+   another gems, with both wallets opening at 0. The console sides with the crown for 100 gold and buys a
+   sword. The phone sides with the rebels for 100 gems and buys a bow. While the story has diverged, both
+   wallets show -100. After choosing the crown, the player has both items and -100 gems, which they may
+   have no way to earn. Rule 10 gives this, but a player may read rule 3 as ruling it out.
+
+A small point: a carriage return with no line feed doesn't end a comment, so an event that follows it is
+skipped without a word.
