@@ -1319,3 +1319,134 @@ test "importing an older save doesn't undo a choice" with scenarios {
     expect printed(run_command("script")).ends_with("phone:\n{chosen}\nMerged save:\n{chosen}")
   })
 }
+
+test "an import onto a device with a branch of its own keeps both" with scenarios {
+  text = """
+    story q at=start
+    total t
+    device console
+    device phone
+    console: advance q at=cave
+    console: advance q at=lair
+    console: add t 30
+    console: save
+    phone: advance q at=road
+    phone: add t 5
+    phone: save
+    phone: import console
+    phone: show
+    """
+  expect_output(text, """
+    phone:
+      q  has diverged:
+        1) at=lair (played on console)
+        2) at=road (played on phone)
+      t  35 (console 30, phone 5)
+    Synced 2 devices. Packets so far: 11 sent, 2 lost, 2 repeated.
+    Merged save:
+      q  has diverged:
+        1) at=lair (played on console)
+        2) at=road (played on phone)
+      t  35 (console 30, phone 5)
+    Which branch of q do you keep? Type 1 to 2, or just Enter to keep them all for now.
+    """)
+}
+
+test "opposite choices aren't asked about again if one is behind the other" with scenarios {
+  text = """
+    story q at=start
+    device console
+    device phone
+    device handheld
+    network loss=0 delay=0 repeat=0
+    console: advance q at=cave
+    console: advance q at=lair
+    console: save
+    phone: advance q at=cave
+    phone: save
+    handheld: advance q at=lair
+    handheld: save
+    phone: import handheld
+    handheld: advance q at=road
+    handheld: advance q at=cave
+    handheld: save
+    console: import handheld
+    console: show
+    phone: show
+    console: choose q 1
+    phone: choose q 1
+    """
+  expect_output(text, """
+    console:
+      q  has diverged:
+        1) at=lair (played on console)
+        2) at=cave (played on handheld)
+    phone:
+      q  has diverged:
+        1) at=cave (played on phone)
+        2) at=lair (played on handheld)
+    Synced 3 devices. Packets so far: 36 sent, 0 lost, 0 repeated.
+    Merged save:
+      q  at=lair
+    """)
+}
+
+test "rivals are listed by character code, one field after another" with scenarios {
+  (first, second) = each(
+    ("ally=Zoo reward=z", "ally=apple reward=a"),
+    ("ally=a reward=z", "ally=a! reward=a"),
+    ("ally=a reward=bz", "ally=ab reward=a"),
+    ("ally=a reward=z", "ally=a reward=é"),
+  )
+  lines = "console: advance war {second}\nphone: advance war {first}"
+  with_script(declarations + lines, () => {
+    expect printed(run_command("script"))
+      .contains("1) {first} (played on phone)\n    2) {second} (played on console)")
+  })
+}
+
+test "a step that changes no field lets its device spend coins that were taken back"
+    with scenarios {
+  text = """
+    story quest pay=100
+    wallet gold 0
+    pays quest pay gold
+    device console
+    device phone
+    console: advance quest pay=0
+    console: save
+    phone: advance quest pay=100
+    phone: import console
+    phone: spend gold 100
+    """
+  with_script(text, () => {
+    expect printed(run_command("script"))
+      == "Merged save:\n  quest  pay=0\n  gold   -100 (earned 0, spent 100)"
+  })
+}
+
+test "what a rejected branch's reward bought is kept, and leaves a debt" with scenarios {
+  text = """
+    story war gold=0 gems=0
+    collection gear
+    wallet gold 0
+    wallet gems 0
+    pays war gold gold
+    pays war gems gems
+    device console
+    device phone
+    console: advance war gold=100
+    console: buy gold 100 gear sword
+    phone: advance war gems=100
+    phone: buy gems 100 gear bow
+    """
+  with_script(text, () => {
+    expect printed(run_command("script", input: "2\n")).ends_with("""
+      Merged save:
+        war   gold=100 gems=0
+        gear  bow, sword
+        gold  0 (earned 100, spent 100)
+        gems  -100 (earned 0, spent 100)
+      """)
+  })
+}

@@ -45,8 +45,7 @@ test "a scene that the other branch passed is a rival only if it took more steps
   expect endings(story) == "throne"
 }
 
-// The first branch is behind the second, and that's behind the third. See NOTES.md's open
-// questions.
+// The first branch is behind the second, and that's behind the third.
 test "a step remembers a whole chain of branches, and a choice just those behind the chosen one" {
   var story = story_of(["gate moat cave", "gate wood cave lair", "gate field keep lair hoard"])
   is_chosen = each(false, true)
