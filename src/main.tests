@@ -1450,3 +1450,24 @@ test "what a rejected branch's reward bought is kept, and leaves a debt" with sc
       """)
   })
 }
+
+test "an event after a comment that ends in a carriage return is played" with scenarios {
+  expect_output(
+    "total t\ndevice a\n# note\ra: add t 5\na: add t 1\n",
+    """
+      Synced 1 device. Packets so far: 0 sent, 0 lost, 0 repeated.
+      Merged save:
+        t  6 (a 6)
+      """,
+  )
+}
+
+test "a refusal counts lines of all three endings" with scenarios {
+  text = "# my game\rwallet gold 10\rdevice a\r\r\na: spend gold 4 # a potion\n\ra: spend gold 7\r"
+  expect_output(text, """
+    Line 7 was refused: that wallet doesn't hold enough.
+    Synced 1 device. Packets so far: 0 sent, 0 lost, 0 repeated.
+    Merged save:
+      gold  6 (earned 10, spent 4)
+    """)
+}
