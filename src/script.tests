@@ -110,3 +110,48 @@ test "a mistake says where it is" {
   expect parse("\u{feff}device phone\nstory war") fails Invalid { line: 2, .. }
   expect parse("total minutes") fails Invalid { line: none, .. }
 }
+
+table Ending | text: Str {
+  lf         | "\n"
+  cr         | "\r"
+  cr_lf      | "\r\n"
+}
+
+table Sample | text: Str {
+  blank      | ""
+  spaces     | " \t"
+  comment    | "# note"
+  event      | "phone: add minutes 5"
+  remarked   | "sync # why"
+  mistaken   | "phone: jump"
+}
+
+test "each line is read and numbered, whichever endings the lines have" (
+  samples: List<(Ending, Sample)>,
+  last: Ending?,
+) {
+  var text = "total minutes\ndevice phone", expected = List<Line>(), mistakes = List<Int>()
+  for (ending, sample) in samples {
+    // An LF straight after a CR would be the rest of that ending, and not a new one.
+    if text.ends_with("\r") and ending is :lf { text.add(" ") }
+    text.add(ending.text + sample.text)
+  }
+
+  if last is some(ending) { text.add(ending.text) }
+  for at, (_, sample) in samples {
+    number = at + 3
+    match sample {
+      :blank | :spaces | :comment => {}
+      :event => expected.push(Line { number, event: :act("phone", :play(:add("minutes", 5))) })
+      :remarked => expected.push(Line { number, event: :sync })
+      :mistaken => mistakes.push(number)
+    }
+  }
+
+  parsed = parse(text) catch e {
+    expect not mistakes.is_empty() and e.line == mistakes.first()
+    return
+  }
+
+  expect mistakes.is_empty() and parsed.lines == expected
+}
