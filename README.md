@@ -30,7 +30,8 @@ written, and with 141 if that's a closed pipe. It writes no files.
 
 ## Scripts
 A script declares the game's fields and devices first. Names and values are single words, and a
-word that starts with `#` begins a comment.
+word that starts with `#` begins a comment. A line ends at a line feed, at a carriage return, or at a
+carriage return and line feed together, and lines are numbered that way.
 
 | Declaration | How it's merged |
 |-|-|

@@ -250,7 +250,10 @@ pub fn Script.event_of(edit self, line: Str) -> Event {
 
 pub fn parse(text: Str) -> Script {
   var script = Script {}
-  for at, line in text.trim_prefix("\u{feff}").lines() {
+
+  // `lines` doesn't end one at a lone carriage return.
+  with_line_feeds = text.trim_prefix("\u{feff}").replace("\r\n", "\n").replace("\r", "\n")
+  for at, line in with_line_feeds.lines() {
     parsed = script.parse_line(words_of(line)) catch e {
       fail Invalid { line: at + 1, message: e.message }
     }
