@@ -1471,3 +1471,45 @@ test "a refusal counts lines of all three endings" with scenarios {
       gold  6 (earned 10, spent 4)
     """)
 }
+
+test "the longest wait ends once there's nothing to send" with scenarios {
+  text = """
+    total t
+    device a
+    device b
+    a: add t 5
+    a: save
+    wait 9223372036854775807
+    b: show
+    b: add t 7
+    b: save
+    wait 9223372036854775807
+    a: show
+    """
+  expect_output(text, """
+    b:
+      t  5 (a 5)
+    a:
+      t  12 (a 5, b 7)
+    Synced 2 devices. Packets so far: 21 sent, 5 lost, 1 repeated.
+    Merged save:
+      t  12 (a 5, b 7)
+    """)
+}
+
+test "offers to an offline device are sent in every round of a wait" with scenarios {
+  text = """
+    total t
+    device a
+    device b
+    b: offline
+    a: add t 5
+    a: save
+    wait 1000
+    """
+  expect_output(text, """
+    Synced 2 devices. Packets so far: 1013 sent, 291 lost, 175 repeated.
+    Merged save:
+      t  5 (a 5)
+    """)
+}
