@@ -15,6 +15,7 @@
 12. Importing changes nothing on the device that I import from.
 13. Play that I haven't saved never leaves its device.
 14. My script means the same, whichever of the three endings its lines have.
+15. A wait that ends early changes nothing that's printed afterwards.
 
 ## Other rules
 - A branch is behind another if the other was at its ending, after at least as many steps, and played on from there. An ending is the values of all of the story's fields. Steps are counted from the opening, and neither a choice nor a step that changes nothing counts.

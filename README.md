@@ -56,7 +56,7 @@ carriage return and line feed together, and lines are numbered that way.
 | `DEVICE: choose STORY N` | Keeps that branch of those that it last showed, and saves. |
 | `DEVICE: import OTHER` | Takes in what OTHER has saved, at once and by cable. |
 | `network loss=30 delay=50 repeat=20` | Sets any of these chances, from 0 to 99%. These are the defaults. |
-| `wait N` | The network runs for N rounds. |
+| `wait N` | The network runs for N rounds. Those in which nothing can happen take no time. |
 | `sync` | The network runs until the online devices agree. |
 
 When the script ends, every device saves, comes online and syncs.
@@ -148,6 +148,8 @@ late, repeated or out of order:
   progress, the two then hold the same scores, items, payments, counts and branches.
 - An import changes nothing on its source or on any third device, and nothing in the network or in who
   is online. It leaves its own device's unsaved play and open questions as they were.
+- A round changes nothing, not even the network's luck, if no packet is on its way and no online device
+  has anything to send. Those are the rounds that a `wait` leaves out.
 - When a sync ends, the online devices hold the same scores, items, payments, counts and branches.
 - When the closing sync ends, every device's total counts each saved minute exactly once, and each of
   its wallets does the same for each saved `earn` and `spend`.
@@ -158,6 +160,7 @@ code, such as `Save.story` and `Tally.share`.
 
 ## What's only tested
 - That a sync ends, which depends on the network's luck, and that nothing panics.
+- That a `wait` runs all of its other rounds, and that a very long one ends once there's nothing to send.
 - That between syncs a device holds exactly what it has heard of, and so that no score, item or
   payment appears that nobody played. Random runs, with two fields of each kind, are compared with a
   model that keeps one diary of all that was saved.
@@ -183,3 +186,10 @@ purchases take 4 to 8 seconds.
 
 An import merges whole saves too. 100,000 imports of a small save take 0.1 seconds, 3,000 items with an
 import after each take 0.3, and 20,000 take about 13.
+
+Once no packet is on its way and no online device has anything to send, the rest of a `wait` takes no
+time. But an offer to a device that's offline is sent and counted in every round, so that wait runs to
+its end, at 2 to 3 million rounds a second.
+
+With `delay` and `repeat` both near 99, a packet stays on its way for thousands of rounds, and long
+scripts are very slow. On three devices, 100 saves with a sync after each then take about 40 seconds.

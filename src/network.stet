@@ -40,6 +40,7 @@ pub fn Network.arrivals(edit self) -> List<Packet> {
   // It never makes up a packet, or changes one.
   claim every packet in result { (old self).holds(packet) }
   claim every packet in @in_flight { (old self).holds(packet) }
+  claim if (old @in_flight).is_empty() { result.is_empty() and identical(self, old self) }
 
   var arrived = List<Packet>()
   for packet in replace(edit @in_flight, []) {

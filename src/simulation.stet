@@ -58,7 +58,7 @@ pub fn Simulation.perform(edit self, event: Event) -> Text? {
   match event {
     :act(name, action) => return @act(name, action)
     :network(conditions) => @world.set_conditions(conditions)
-    :wait(rounds) => for _ in 0..rounds { @world.run_round() }
+    :wait(rounds) => @world.wait(rounds)
     :sync => @world.sync()
   }
 

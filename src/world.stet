@@ -5,7 +5,7 @@ import ./ledger { Entry, has_recorded_all, pending, recorded }
 import ./network { Conditions, Network }
 import ./receipts { is_truthful }
 import ./save { Save, Total }
-import ./tally { DeviceName }
+import ./tally { Count, DeviceName }
 
 // Other modules can't replace a device or make up a packet, so the rules here cover every run.
 pub type World {
@@ -156,6 +156,7 @@ pub fn World.set_conditions(edit self, conditions: Conditions) { @network.condit
 
 fn World.offer(edit self, name: DeviceName, peers: [DeviceName]) {
   claim identical(@devices, old @devices)
+  claim if not peers.any(peer => @devices[name].has_news_for(peer)) { identical(self, old self) }
 
   for packet in @devices[name].offers(peers) { @network.send(packet) }
 }
@@ -197,17 +198,44 @@ fn World.online(self) -> List<DeviceName> {
 pub fn World.run_round(edit self) {
   claim keeps_sessions(@devices, old @devices) and identical(@ledger, old @ledger)
 
+  // So a wait can leave such rounds out. They don't even draw one of the network's numbers.
+  claim if (old self).is_quiet() { identical(self, old self) }
+
   peers = @devices.keys()
-  for name in @online() { @offer(name, peers) }
+  for name in @online() {
+    invariant if (old self).is_quiet() { identical(self, old self) }
+
+    @offer(name, peers)
+  }
+
   arrived = @network.arrivals()
   for packet in arrived {
     // What's still to be delivered stays deliverable.
     invariant every other in arrived { is_genuine(other, @saves) and is_truthful(other, @devices) }
     invariant receipts.moves_on(@devices, old @devices)
+    invariant if (old self).is_quiet() { arrived.is_empty() and identical(self, old self) }
 
     if @offline.has(packet.to) { continue }
     spec before = @devices
     @deliver(packet)
+    proof receipts.moves_on_again(@devices, before, old @devices)
+  }
+}
+
+// No packet is on its way, and no online device has anything to offer, even to an offline one.
+fn World.is_quiet(self) -> Bool {
+  @network.in_flight.is_empty() and @devices.all((name, device) => {
+    @offline.has(name) or not @devices.any((peer, _) => device.has_news_for(peer))
+  })
+}
+
+pub fn World.wait(edit self, rounds: Count) {
+  for _ in 0..rounds {
+    invariant receipts.moves_on(@devices, old @devices)
+
+    if @is_quiet() { break }
+    spec before = @devices
+    @run_round()
     proof receipts.moves_on_again(@devices, before, old @devices)
   }
 }
