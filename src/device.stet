@@ -8,8 +8,9 @@
 import ./inventory { Item, Payment }
 import ./rivals { Question }
 import ./save { Save, Total, keeps_progress }
+import ./scene { Scene, Step }
 import ./scores
-import ./story { Branch, Scene, Stamp, Story }
+import ./story { Branch, Stamp, Story }
 import ./tally { Count, DeviceName, Tally }
 import ./wallet { Wallet, WalletId }
 
@@ -17,7 +18,7 @@ pub type Play =
   | score(scores.Field, Int)
   | collect(Item)
   | add(total: Text, amount: Count)
-  | advance(story: Text, opening: Scene, step: rivals.Step)
+  | advance(story: Text, opening: Scene, step: Step)
   | earn(WalletId, amount: Count)
   | spend(Wallet, amount: Count)
   | buy(Wallet, price: Count, Item)

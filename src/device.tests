@@ -1,5 +1,8 @@
 fn minutes(amount: Count) -> Play { :add("minutes", amount) }
-fn go_to(place: Str) -> Play { :advance("quest", ["gate"], Map.of_pairs([(0, place)])) }
+
+fn go_to(place: Str) -> Play {
+  :advance("quest", Scene(["gate"]), Map.of_pairs([(0, place)]))
+}
 
 fn after(name: Str, plays: [Play]) -> Device {
   var device = Device(name)
@@ -20,7 +23,7 @@ fn Device.confirm(edit self, offer: Packet) -> Packet {
 fn Device.hear_from(edit self, other: Device) { _ = @confirm(other.offer_to(self)) }
 
 fn endings(device: Device) -> Text {
-  rivals.of(device.saved.story("quest")).map(rival => rival.scene()[0]).join(" ")
+  rivals.of(device.saved.story("quest")).map(rival => rival.scene().values()[0]).join(" ")
 }
 
 fn diverged() -> Device {
@@ -97,7 +100,7 @@ test "a choice keeps steps that were unsaved, and so weren't shown" {
 }
 
 fn court(partner: Str) -> Play {
-  :advance("romance", ["nobody"], Map.of_pairs([(0, partner)]))
+  :advance("romance", Scene(["nobody"]), Map.of_pairs([(0, partner)]))
 }
 
 test "a choice in one story leaves another's branches, and its question" {
@@ -200,11 +203,13 @@ test "prices don't count toward the limit on spending" {
 // The quest's only field pays this wallet.
 fn wages() -> Wallet {
   var wallet = Wallet { id: 2, opening: 0 }
-  wallet.add_paying_field("quest", ["3"], 0)
+  wallet.add_paying_field("quest", Scene(["3"]), 0)
   wallet
 }
 
-fn paid(coins_so_far: Str) -> Play { :advance("quest", ["3"], Map.of_pairs([(0, coins_so_far)])) }
+fn paid(coins_so_far: Str) -> Play {
+  :advance("quest", Scene(["3"]), Map.of_pairs([(0, coins_so_far)]))
+}
 
 test "a branch that's only behind another doesn't lower what a story pays" {
   var phone = after("phone", [paid("10")])

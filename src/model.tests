@@ -4,7 +4,9 @@ import random
 import ./device { Device, Packet, Refusal }
 import ./inventory { Item }
 import ./rivals
+import ./scene { Scene, Value }
 import ./scores
+import ./story { Branch }
 import ./wallet { Wallet, WalletId }
 
 type Route = List<List<Text>>
@@ -41,7 +43,7 @@ data Model {
 }
 
 const names: List<Text> = ["console", "phone", "handheld"]
-const opening: List<Text> = ["0", "0"]
+const opening: List<Value> = ["0", "0"]
 
 // There are two fields of each kind, so that it shows if one disturbs the other.
 const fields: List<Text> = ["main", "side"]
@@ -53,7 +55,7 @@ const paying: List<List<(Text, Int)>> = [[("main", 0), ("side", 0), ("main", 1)]
 
 fn declared_wallet(id: WalletId) -> Wallet {
   var wallet = Wallet { id, opening: opening_coins }
-  for (story, field) in paying[id] { wallet.add_paying_field(story, opening, field) }
+  for (story, field) in paying[id] { wallet.add_paying_field(story, Scene(opening), field) }
   wallet
 }
 
@@ -112,8 +114,12 @@ fn Model.endings(self, story: Text, heard: Set<Int>) -> List<List<Text>> {
   different
 }
 
+fn route_of(branch: Branch) -> Route {
+  branch.path.map(scene => scene.values().map(value => "{value}"))
+}
+
 fn offered_routes(device: Device, story: Text) -> List<Route> {
-  rivals.of(device.saved.story(story)).map(rival => rival.path.value)
+  rivals.of(device.saved.story(story)).map(route_of)
 }
 
 fn Model.items(self, known: Set<Int>) -> Set<Item> {
@@ -205,7 +211,7 @@ fn Model.end_session(edit self, who: Int, is_saved: Bool) {
 }
 
 fn Model.advance(edit self, who: Int, story: Text, field: Int, value: Text) {
-  play = device.Play.advance(story, opening, Map.of_pairs([(field, value)]))
+  play = device.Play.advance(story, Scene(opening), Map.of_pairs([(field, value)]))
   if not @players[who].sessions.has(story) {
     if @endings(story, @players[who].heard).size > 1 {
       expect @players[who].device.play(play) fails Refusal.diverged
@@ -238,7 +244,7 @@ fn Model.ask(edit self, who: Int, story: Text) {
   expect (question is not none) == (@endings(story, @players[who].heard).size > 1)
   live = @live(story, @players[who].heard)
   if question is some(asked) {
-    routes = asked.rivals.map(rival => rival.path.value)
+    routes = asked.rivals.map(route_of)
     expect routes == offered_routes(@players[who].device, story)
     trails = @trails(story, @players[who].heard)
     @players[who].shown[story] = (routes.map(route => chosen(route, trails)), live)

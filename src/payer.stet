@@ -1,7 +1,8 @@
 // What a story pays a wallet. It's read from the story's ending, and never added to a total, so a
 // quest that's finished on two devices pays once, and a rejected branch pays nothing.
 import ./rivals
-import ./story { Branch, Scene, Story }
+import ./scene { Scene }
+import ./story { Branch, Story }
 import ./tally { Count }
 
 // The fields of one story that pay one wallet, by position.
@@ -14,7 +15,7 @@ pub fn coins_in(value: Str) -> Count? {
 }
 
 spec fn Payer.sum_in(self, scene: Scene) -> Int {
-  @fields.sum(at => if scene.get(at) is some(value) { value.to_int() else 0 } else { 0 })
+  @fields.sum(at => if scene.parts().get(at) is some(value) { value.to_int() else 0 } else { 0 })
 }
 
 spec fn Payer.least_in(self, branches: [Branch]) -> Int {
@@ -35,7 +36,8 @@ pub spec fn Payer.due(self, story: Story) -> Int {
 fn Payer.pay_at(self, scene: Scene) -> i128 {
   claim result == @sum_in(scene)
 
-  @fields.sum(at => i128(coins_in(scene[at]) else panic("a paying field holds a number")))
+  values = scene.values()
+  @fields.sum(at => i128(coins_in(values[at]) else panic("a paying field holds a number")))
 }
 
 // While the story has diverged, this is the least that any listed branch pays.

@@ -2,12 +2,14 @@
 import ./game { Game, Kind, Plot }
 import ./rivals
 import ./save { Save }
+import ./scene { Scene }
 import ./scores
-import ./story { Branch, Scene }
+import ./story { Branch }
 import ./wallet { Wallet }
 
 fn scene_text(plot: Plot, scene: Scene) -> Text {
-  List.filled_by(scene.size, at => "{plot.fields[at]}={scene[at]}").join(" ")
+  values = scene.values()
+  List.filled_by(values.size, at => "{plot.fields[at]}={values[at]}").join(" ")
 }
 
 // One line for each branch, with the number that chooses it.

@@ -2,14 +2,16 @@ import ./device { Device }
 import ./inventory { Item }
 import ./tally
 
-const war = Plot { fields: ["ally", "reward"], opening: ["none", "stick"] }
+fn war() -> Plot {
+  Plot { fields: ["ally", "reward"], opening: Scene(["none", "stick"]) }
+}
 
 fn sample() -> Game {
   Map.of_pairs([
     ("lap", Kind.best(:lowest)),
     ("badges", Kind.collection),
     ("minutes", Kind.total),
-    ("war", Kind.story(war)),
+    ("war", Kind.story(war())),
   ])
 }
 
@@ -18,7 +20,7 @@ fn played(name: Str, lap: Int, badge: Str, minutes: tally.Count, ally: Str) -> S
   device.play(:score(scores.Field { name: "lap", goal: :lowest }, lap))
   device.play(:collect(Item { collection: "badges", name: badge }))
   device.play(:add("minutes", minutes))
-  device.play(:advance("war", war.opening, Map.of_pairs([(0, ally)])))
+  device.play(:advance("war", war().opening, Map.of_pairs([(0, ally)])))
   device.save()
   device.saved
 }

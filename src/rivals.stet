@@ -3,7 +3,8 @@
 //
 // Those are folded together here, when the story is read, and not in the merge. If a merge dropped
 // them, two opposite choices could between them drop every branch.
-import ./story { Branch, Scene, Stamp, Story, Visit, is_own_change }
+import ./scene { Scene, Step, is_step }
+import ./story { Branch, Stamp, Story, Visit, is_own_change }
 import ./tally { DeviceName }
 
 spec fn is_on_path(branch: Branch, visit: Visit) -> Bool {
@@ -301,14 +302,6 @@ pub fn choose(edit story: Story, device: DeviceName, question: Question, at: Siz
   story.write(device, question.rivals[at], question.shown)
 }
 
-// New values for some of a scene's fields, by position.
-pub type Step = Map<Int, Text>
-
-spec fn is_step(before: Scene, step: Step, after: Scene) -> Bool {
-  after.size == before.size
-    and every at in 0..before.size { after[at] == (step.get(at) else before[at]) }
-}
-
 // `branch` is all of `path`, and then the scene that `step` leads to.
 spec fn extends(branch: Branch, path: [Scene], step: Step) -> Bool {
   path.size >= 1
@@ -414,7 +407,7 @@ fn play_on(edit story: Story, device: DeviceName, base: Branch, step: Step) {
   }
 
   scene = base.scene()
-  next = List.filled_by(scene.size, at => step.get(at) else scene[at])
+  next = scene.after(step)
 
   // A step that changes nothing mustn't make a rival for real progress on another device.
   if next == scene { return }

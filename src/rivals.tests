@@ -2,7 +2,7 @@ import random
 
 // A branch of a story that has one field, as in "gate cave".
 fn branch_of(places: Str, device: Str) -> Branch {
-  Branch { path: Frozen.of(places.words().map(place => [place])), played_on: device }
+  Branch { path: Frozen.of(places.words().map(place => Scene([place]))), played_on: device }
 }
 
 // Each path is played on a device of its own.
@@ -15,7 +15,7 @@ fn story_of(paths: [Str]) -> Story {
   story
 }
 
-fn endings(story: Story) -> Text { of(story).map(rival => rival.scene()[0]).join(" ") }
+fn endings(story: Story) -> Text { of(story).map(rival => rival.scene().values()[0]).join(" ") }
 
 test "only branches that have truly diverged are rivals" {
   expect endings(story_of([])) == ""
@@ -83,12 +83,13 @@ test "the rivals don't depend on the order in which branches arrived" {
 }
 
 fn go_to(edit story: Story, device: Str, place: Str) {
-  advance(edit story, device, ["gate"], Map.of_pairs([(0, place)]))
+  advance(edit story, device, Scene(["gate"]), Map.of_pairs([(0, place)]))
 }
 
 fn pick(edit story: Story, device: Str, question: Question?, place: Str) {
   asked = question else panic("there's no question")
-  at = asked.rivals.find_where(rival => rival.scene()[0] == place) else panic("it isn't a rival")
+  at = asked.rivals.find_where(rival => rival.scene().values()[0] == place)
+    else panic("it isn't a rival")
   choose(edit story, device, asked, at)
 }
 
@@ -96,11 +97,10 @@ fn diverged() -> Story { story_of(["gate cave", "gate tower"]) }
 
 test "a step keeps the fields that it doesn't name" {
   var story = Story()
-  advance(edit story, "phone", ["1", "none"], Map.of_pairs([(1, "bow")]))
-  advance(edit story, "console", ["1", "none"], Map.of_pairs([(0, "2")]))
-  expect story.branches.values() == [
-    Branch { path: Frozen.of([["1", "none"], ["1", "bow"], ["2", "bow"]]), played_on: "console" },
-  ]
+  advance(edit story, "phone", Scene(["1", "none"]), Map.of_pairs([(1, "bow")]))
+  advance(edit story, "console", Scene(["1", "none"]), Map.of_pairs([(0, "2")]))
+  path: List<Scene> = [Scene(["1", "none"]), Scene(["1", "bow"]), Scene(["2", "bow"])]
+  expect story.branches.values() == [Branch { path: Frozen.of(path), played_on: "console" }]
 }
 
 test "a step that changes nothing makes no branch" {

@@ -5,7 +5,7 @@ import ./game { Game, Kind, Plot }
 import ./inventory { Item }
 import ./network { Conditions, Percent }
 import ./payer
-import ./rivals
+import ./scene { Scene, Step, Value }
 import ./scores { Goal }
 import ./tally { Count, DeviceName }
 import ./wallet { Wallet }
@@ -44,8 +44,8 @@ fn parse_int(word: Str, least: Int) -> Int {
 }
 
 // Reads words such as `ally=crown`.
-fn parse_settings(words: [Str]) -> Map<Text, Text> {
-  var settings = Map<Text, Text>()
+fn parse_settings(words: [Str]) -> Map<Text, Value> {
+  var settings = Map<Text, Value>()
   for word in words {
     (name, rest) = word.cut('=')
     value = rest else ""
@@ -120,7 +120,7 @@ fn Script.declare_pays(edit self, story: Str, field: Str, wallet_name: Str) {
     fail mistake("the field '{field}' of '{story}' already pays a wallet")
   }
 
-  check_coins(field, plot.opening[at])
+  check_coins(field, plot.opening.values()[at])
 
   plot.paying.add(at)
   wallet.add_paying_field(story, plot.opening, at)
@@ -130,7 +130,7 @@ fn Script.declare_pays(edit self, story: Str, field: Str, wallet_name: Str) {
 
 fn Script.parse_advance(self, name: Str, words: [Str]) -> Play {
   plot = @plot(name)
-  var step: rivals.Step = Map()
+  var step: Step = Map()
   for field, value in parse_settings(words) {
     at = position_in(plot, name, field)
     if plot.paying.has(at) { check_coins(field, value) }
@@ -204,7 +204,7 @@ fn Script.parse_line(edit self, words: [Str]) -> Event? {
     ["total", name] => @declare(name, :total)
     ["story", name, _, ..] => {
       settings = parse_settings(words[2..])
-      @declare(name, :story(Plot { fields: settings.keys(), opening: settings.values() }))
+      @declare(name, :story(Plot { fields: settings.keys(), opening: Scene(settings.values()) }))
     }
     ["wallet", name, opening] =>
       @declare(name, :wallet(Wallet { id: @game.size, opening: parse_int(opening, 0) }))

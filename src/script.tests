@@ -24,7 +24,7 @@ test "each kind of line is read" {
     == on_phone(:play(:collect(Item { collection: "badges", name: "no#1" })))
   expect events("\tphone:  add minutes 0\r\n") == on_phone(:play(:add("minutes", 0)))
   expect events("phone: advance war reward=bow")
-    == on_phone(:play(:advance("war", ["none", "stick"], Map.of_pairs([(1, "bow")]))))
+    == on_phone(:play(:advance("war", Scene(["none", "stick"]), Map.of_pairs([(1, "bow")]))))
   expect events("phone: choose war 2") == on_phone(:choose("war", 1))
   expect events("wait 3\n\nsync") == [:wait(3), :sync]
 }
@@ -55,6 +55,11 @@ test complaint {
   "network loss=all"         => "'all' isn't a percentage from 0 to 99"
   "network lag=1"            => "expected loss, delay or repeat, but found 'lag'"
   "device \u{1b}[2J"         => "it has a control character"
+}
+
+test "a value with a control character is a mistake" {
+  value = "a{Char(u8(each(0..32)))}b"
+  expect complaint("{each("story love partner", "phone: advance war ally")}={value}") != "accepted"
 }
 
 test "a wallet's lines have to keep their form" {

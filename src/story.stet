@@ -1,9 +1,7 @@
 // A linked story state. Its fields only make sense together, so a merge never looks inside a
 // branch: it keeps each one whole, until a player who has seen it plays on or chooses another.
+import ./scene { Scene }
 import ./tally { DeviceName, Tally }
-
-// A value for each of the story's fields, in the order that they were declared.
-pub type Scene = List<Text>
 
 // Every scene that a player went through, from the opening on. It's shared, since branches are
 // copied at every step and every sync.

@@ -1,6 +1,6 @@
 // A branch of a story that has one field, as in "gate cave".
 fn branch_of(places: Str, device: Str = "phone") -> Branch {
-  Branch { path: Frozen.of(places.words().map(place => [place])), played_on: device }
+  Branch { path: Frozen.of(places.words().map(place => Scene([place]))), played_on: device }
 }
 
 fn merged(a: Story, b: Story) -> Story {
@@ -16,7 +16,7 @@ fn rewritten(story: Story, device: Str, places: Str) -> Story {
 }
 
 fn endings(story: Story) -> Text {
-  story.branches.values().map(branch => branch.scene()[0]).sorted().join(" ")
+  story.branches.values().map(branch => branch.scene().values()[0]).sorted().join(" ")
 }
 
 test "a branch that was replaced doesn't come back with an old copy" {

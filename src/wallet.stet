@@ -4,7 +4,7 @@
 import ./inventory
 import ./payer { Payer }
 import ./save { Save }
-import ./story { Scene }
+import ./scene { Scene }
 import ./tally { Count }
 
 // A wallet's place among the game's fields.
