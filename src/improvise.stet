@@ -13,7 +13,7 @@ fn story_action(edit rng: random.Rng, device: Device, name: Text, plot: Plot) ->
     number = rng.below(1000)
     settings = List.filled_by(plot.fields.size, at => {
       value = if plot.paying.has(at) { "{number}" } else { "{device.name}-{number}" }
-      "{plot.fields[at]}={value}"
+      "{plot.fields.key_at(at)}={value}"
     })
 
     return "advance {name} {settings.join(" ")}"

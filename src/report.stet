@@ -9,7 +9,7 @@ import ./wallet { Wallet }
 
 fn scene_text(plot: Plot, scene: Scene) -> Text {
   values = scene.values()
-  List.filled_by(values.size, at => "{plot.fields[at]}={values[at]}").join(" ")
+  List.filled_by(values.size, at => "{plot.fields.key_at(at)}={values[at]}").join(" ")
 }
 
 // One line for each branch, with the number that chooses it.

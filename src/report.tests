@@ -3,7 +3,7 @@ import ./inventory { Item }
 import ./tally
 
 fn war() -> Plot {
-  Plot { fields: ["ally", "reward"], opening: Scene(["none", "stick"]) }
+  Plot { fields: Set.of(["ally", "reward"]), opening: Scene(["none", "stick"]) }
 }
 
 fn sample() -> Game {

@@ -83,7 +83,7 @@ fn Script.kind(self, name: Str) -> read Kind {
   @game.get(name) else fail mistake("no field is called '{name}'")
 }
 
-fn Script.plot(self, name: Str) -> Plot {
+fn Script.plot(self, name: Str) -> read Plot {
   :story(plot) = @kind(name) else fail mistake("'{name}' isn't a story")
   plot
 }
@@ -99,7 +99,7 @@ fn Script.wallet(self, name: Str) -> Wallet {
 }
 
 fn position_in(plot: Plot, story: Str, field: Str) -> Int {
-  plot.fields.find(field) else fail mistake("the story '{story}' has no field '{field}'")
+  plot.fields.position(field) else fail mistake("the story '{story}' has no field '{field}'")
 }
 
 fn check_coins(field: Str, value: Str) {
@@ -113,7 +113,7 @@ fn check_coins(field: Str, value: Str) {
 
 fn Script.declare_pays(edit self, story: Str, field: Str, wallet_name: Str) {
   @check_not_begun("paying fields")
-  var plot = @plot(story)
+  var plot = copy @plot(story)
   at = position_in(plot, story, field)
   var wallet = @wallet(wallet_name)
   if plot.paying.has(at) {
@@ -204,7 +204,8 @@ fn Script.parse_line(edit self, words: [Str]) -> Event? {
     ["total", name] => @declare(name, :total)
     ["story", name, _, ..] => {
       settings = parse_settings(words[2..])
-      @declare(name, :story(Plot { fields: settings.keys(), opening: Scene(settings.values()) }))
+      plot = Plot { fields: Set.of(settings.keys()), opening: Scene(settings.values()) }
+      @declare(name, :story(plot))
     }
     ["wallet", name, opening] =>
       @declare(name, :wallet(Wallet { id: @game.size, opening: parse_int(opening, 0) }))

@@ -45,3 +45,9 @@ for way in unsaved saved synced imported by_turns behind both_synced both_import
     tail -n 1 out | cmp - expected
   done
 done
+
+# Each of these lines names every field.
+echo 'made-up lines'
+write_story 50000 0 unsaved
+timeout 40 "$PROGRAM" story --random 100 < /dev/null > out
+grep -q '^> .*: advance quest f0=.* f49999=' out
