@@ -17,11 +17,17 @@ pub spec fn Scene.parts(self) -> List<List<u8>> { @text.bytes.parts(' ') }
 
 pub fn Scene.new(values: [Value]) -> Scene {
   require not values.is_empty()
+  claim result.parts() == values.map(value => value.bytes)
 
   Scene { text: Frozen.of(values.join(" ")) }
 }
 
-pub fn Scene.values(self) -> List<Str> { @text.split(' ').list() }
+pub fn Scene.values(self) -> List<Str> {
+  claim result == @parts()
+  claim every value in result { not value.has(' ') }
+
+  @text.split(' ').list()
+}
 
 pub spec fn is_step(before: Scene, step: Step, after: Scene) -> Bool {
   was = before.parts()
@@ -32,7 +38,27 @@ pub spec fn is_step(before: Scene, step: Step, after: Scene) -> Bool {
 }
 
 pub fn Scene.after(self, step: Step) -> Scene {
+  claim is_step(self, step, result)
+  claim (result == self) == is_step(self, step, self)
+
   var values = @values()
-  for at, value in step { values[at] = value }
-  Scene { text: Frozen.of(values.join(" ")) }
+  for at, value in step {
+    invariant values.size == @parts().size and every field in 0..values.size {
+      if step.get(field) is some(given) and not _rest.has(field) {
+        values[field] == given
+      } else {
+        values[field].bytes == @parts()[field]
+      }
+    }
+
+    values[at] = value
+  }
+
+  prove every value in values { not value.has(' ') }
+  next = Scene { text: Frozen.of(values.join(" ")) }
+  prove values == next.parts()
+  prove if is_step(self, step, self) { next.parts() == @parts() }
+  proof parts_rejoin(@text.bytes, @parts(), " ")
+  proof parts_rejoin(next.text.bytes, next.parts(), " ")
+  next
 }
