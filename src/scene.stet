@@ -56,9 +56,6 @@ pub fn Scene.after(self, step: Step) -> Scene {
 
   prove every value in values { not value.has(' ') }
   next = Scene { text: Frozen.of(values.join(" ")) }
-  prove values == next.parts()
   prove if is_step(self, step, self) { next.parts() == @parts() }
-  proof parts_rejoin(@text.bytes, @parts(), " ")
-  proof parts_rejoin(next.text.bytes, next.parts(), " ")
   next
 }

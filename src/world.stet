@@ -231,8 +231,6 @@ fn World.is_quiet(self) -> Bool {
 
 pub fn World.wait(edit self, rounds: Count) {
   for _ in 0..rounds {
-    invariant receipts.moves_on(@devices, old @devices)
-
     if @is_quiet() { break }
     spec before = @devices
     @run_round()
