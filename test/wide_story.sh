@@ -38,10 +38,14 @@ write_story() {
 }
 
 for way in unsaved saved synced imported by_turns behind both_synced both_imported meeting; do
+  limit=20
+
+  # This way compares two whole routes at each step, and takes 10 seconds.
+  if [ $way = both_imported ]; then limit=90; fi
   for size in '100 10000' '2000 2000'; do
     echo "$way, with these fields and steps: $size"
     write_story $size $way
-    timeout 40 "$PROGRAM" story < /dev/null > out
+    timeout $limit "$PROGRAM" story < /dev/null > out
     tail -n 1 out | cmp - expected
   done
 done
@@ -49,5 +53,5 @@ done
 # Each of these lines names every field.
 echo 'made-up lines'
 write_story 50000 0 unsaved
-timeout 40 "$PROGRAM" story --random 100 < /dev/null > out
+timeout 20 "$PROGRAM" story --random 100 < /dev/null > out
 grep -q '^> .*: advance quest f0=.* f49999=' out
