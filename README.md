@@ -94,9 +94,10 @@ lacks. Then it keeps that too, as it would in a sync, so an import never loses p
 
 ## Where things are
 A node's rules are in src/device.stet, and the merge is in src/save.stet and the modules that it
-imports. src/rivals.stet decides when to ask, and src/wallet.stet works out what a wallet holds.
-src/network.stet and src/world.stet are the simulation. The rules about all devices together are claims
-on `World`. Only their proofs use src/ledger.stet, src/history.stet and src/receipts.stet.
+imports. src/scene.stet holds a story's values, src/rivals.stet decides when to ask, and src/wallet.stet
+works out what a wallet holds. src/network.stet and src/world.stet are the simulation. The rules about
+all devices together are claims on `World`. Only their proofs use src/ledger.stet, src/history.stet and
+src/receipts.stet.
 
 ## What's proved
 A device judges play by its save and its unsaved play. Once it has an unsaved step in a story, even one
@@ -168,7 +169,7 @@ code, such as `Save.story` and `Tally.share`.
   labels of the rivals.
 - That the question which a choice answers is the one that was last printed.
 - Reading scripts and turning their lines into acts and imports, what's printed, and the prompt. That
-  includes which wallet was declared first, and which fields pay it.
+  includes where a line ends, which wallet was declared first, and which fields pay it.
 - How often the network loses, delays and repeats packets, and that an offline device is cut off.
 
 A simulated disk write happens whole or not at all, and packets are never corrupted or forged.
@@ -176,9 +177,23 @@ A simulated disk write happens whole or not at all, and packets are never corrup
 ## How it scales
 Each branch carries its whole path, and a sync merges whole saves. So the time grows with the square
 of a story's steps, with the save's size times the number of syncs, and with the cube of the number of
-devices. Each of these takes 1 to 3 seconds: 10,000 steps in one story, 3,000 items with a sync after
-each, and 100 devices that all diverge. A story whose routes part and meet 200 times takes 0.1 seconds,
-and 5,000 times about 15. An offer to a device that's away costs the same for any save.
+devices. 10,000 steps in one story take 0.2 seconds, and 100,000 about 25. Each of these takes 1 to 3
+seconds: 3,000 items with a sync after each, 100 devices that all diverge, and a story whose routes part
+and meet 5,000 times. An offer to a device that's away costs the same for any save.
+
+Each step makes one new scene, which holds the values of all of the story's fields, and which saves and
+devices then share. So a story's fields add time and memory in proportion to the fields times the steps.
+These are about the same whether or not each step is saved, and synced or imported:
+
+| Fields | Steps | Seconds | Memory |
+|-|-|-|-|
+| 100 | 10,000 | 0.3 | 13 MB |
+| 2,000 | 2,000 | 0.1 | 15 MB |
+| 10,000 | 10,000 | 2 | 370 MB |
+
+Routes that were played apart share no scenes, so comparing them takes longer with more fields. If two
+devices each play those 10,000 steps of 100 fields, and one imports the other after every step, it takes
+about 10 seconds. Each `spend` or `buy` also reads all the fields of the stories that pay its wallet.
 
 100,000 earnings and spendings, with a sync after every tenth, take 0.2 seconds, or about 18 if the save
 also holds 1,000 bought items. Each `spend` or `buy` adds up the prices of all that was bought, so 50,000
