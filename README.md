@@ -20,6 +20,9 @@ Build it with `stet build`, and then:
       romance       partner=mira
     Which branch of war do you keep? Type 1 to 2, or just Enter to keep them all for now.
 
+An answer that isn't a listed number is asked for again, and the end of input keeps all the branches.
+An answer ends only at a line feed, with or without a carriage return before it.
+
 `--seed N` changes what the network does. `--random N` goes on for N made-up lines after the script,
 and prints each one:
 
