@@ -12,6 +12,11 @@ const declarations = """
 
   """
 
+fn prompt(story: Str, branches: Int = 2) -> Text {
+  "Which branch of {story} do you keep? "
+    + "Type 1 to {branches}, or just Enter to keep them all for now."
+}
+
 fn with_script(text: Str, scene: fn()) {
   scenarios.run(main, autostart: false, files: [("script", text)], scene)
 }
@@ -20,10 +25,6 @@ fn with_script(text: Str, scene: fn()) {
 fn printed(result: CommandResult) -> Text {
   expect result.exit_code == 0 and result.stderr == ""
   result.stdout.lines().filter(line => not line.starts_with("Synced ")).join("\n")
-}
-
-fn prompt(story: Str) -> Text {
-  "Which branch of {story} do you keep? Type 1 to 2, or just Enter to keep them all for now."
 }
 
 test "the example merges alike, whatever the network does" (seed: u32) with scenarios {
@@ -269,7 +270,7 @@ test "a branch that took more steps to a scene is still a rival" with scenarios 
       quest  has diverged:
         1) at=lair (played on phone)
         2) at=home (played on console)
-    Which branch of quest do you keep? Type 1 to 2, or just Enter to keep them all for now.
+    {prompt("quest")}
     """
   expect_output(text, expected)
 }
@@ -296,7 +297,7 @@ test "going back to a scene that both devices passed is asked about" with scenar
       quest  has diverged:
         1) at=cave (played on phone)
         2) at=feast (played on console)
-    Which branch of quest do you keep? Type 1 to 2, or just Enter to keep them all for now.
+    {prompt("quest")}
     Synced 2 devices. Packets so far: 53 sent, 22 lost, 4 repeated.
     Merged save:
       quest  at=cave
@@ -340,7 +341,7 @@ test "a choice remembers the chosen branch's scenes, and not the rejected one's"
       quest  has diverged:
         1) at=throne (played on console)
         2) at=lair (played on handheld)
-    Which branch of quest do you keep? Type 1 to 2, or just Enter to keep them all for now.
+    {prompt("quest")}
     """
   expect_output(text, expected)
 }
@@ -455,7 +456,7 @@ test "two fields of each kind are printed and chosen apart" with scenarios {
     """
   with_script(text, () => {
     output = printed(run_command("script", input: "3\n1\n"))
-    expect output.contains("Which branch of war do you keep? Type 1 to 3,")
+    expect output.contains(prompt("war", branches: 3))
     expect output.ends_with("""
       {prompt("love")}
       Merged save:
@@ -571,10 +572,16 @@ test "after random play, nothing saved is lost, doubled or mixed" (seed: u32) wi
 }
 
 test "random lines can be replayed as a script" with scenarios {
-  with_script(whole_game, () => {
+  (game, expected, has_purchases) = each(
+    (whole_game, "choose war, crash", false),
+    (shop, "earn, spend, advance", true),
+    (shop_without_goods, "earn, spend, advance", false),
+  )
+  with_script(game, () => {
     output = run_command("script --seed 3 --random 300").stdout
-    expect output.contains(": choose war") and output.contains(": crash")
-    scenarios.write_file("replay", whole_game + made_up_lines(output).join("\n"))
+    expect expected.split_text(", ").all(action => output.contains(": {action}"))
+    expect output.contains(": buy") == has_purchases
+    scenarios.write_file("replay", game + made_up_lines(output).join("\n"))
     expect run_command("replay --seed 3").stdout.lines()
       == output.lines().filter(line => not line.starts_with("> "))
   })
@@ -844,7 +851,7 @@ test "a diverged story pays each wallet the least, until a branch is chosen" wit
       war    has diverged:
         1) ally=crown wage=500 loot=0 jewels=1 (played on console)
         2) ally=rebels wage=100 loot=200 jewels=8 (played on phone)
-    Which branch of war do you keep? Type 1 to 2, or just Enter to keep them all for now.
+    {prompt("war")}
     Synced 2 devices. Packets so far: 46 sent, 11 lost, 8 repeated.
     Merged save:
       coins  -100 (earned 300, spent 400)
@@ -937,6 +944,8 @@ const shop = """
 
   """
 
+const shop_without_goods: Text = shop.replace("collection gear", "")
+
 test "after random play, a wallet has each saved coin and one price for each item" (seed: u32)
     with scenarios {
   with_script(shop, () => {
@@ -969,19 +978,6 @@ fn coins_moved(plays: [List<Text>], verb: Str, wallet: Str) -> Int {
     .filter(play => play[1] == verb and play[2] == wallet)
     .filter_map(play => play[3].to_int())
     .sum()
-}
-
-test "random lines with wallets can be replayed as a script" with scenarios {
-  has_shop = each(true, false)
-  game = if has_shop { shop } else { shop.replace("collection gear", "") }
-  with_script(game, () => {
-    output = run_command("script --seed 3 --random 300").stdout
-    expect [": earn", ": spend", ": advance"].all(verb => output.contains(verb))
-    expect output.contains(": buy") == has_shop
-    scenarios.write_file("replay", game + made_up_lines(output).join("\n"))
-    expect run_command("replay --seed 3").stdout.lines()
-      == output.lines().filter(line => not line.starts_with("> "))
-  })
 }
 
 test "an import brings every kind of field, though both devices are offline" with scenarios {
@@ -1348,7 +1344,7 @@ test "an import onto a device with a branch of its own keeps both" with scenario
         1) at=lair (played on console)
         2) at=road (played on phone)
       t  35 (console 30, phone 5)
-    Which branch of q do you keep? Type 1 to 2, or just Enter to keep them all for now.
+    {prompt("q")}
     """)
 }
 
