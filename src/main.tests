@@ -1,9 +1,9 @@
 // These tests run the real main on a simulated machine.
 import server/scenarios { CommandResult, run_command }
 
-const road_trip: [u8] = embed "../examples/road-trip.txt"
+pub const road_trip: [u8] = embed "../examples/road-trip.txt"
 
-const declarations = """
+pub const war_game = """
   collection badges
   story war ally=none reward=none
   device console
@@ -12,19 +12,28 @@ const declarations = """
 
   """
 
-fn prompt(story: Str, branches: Int = 2) -> Text {
-  "Which branch of {story} do you keep? "
-    + "Type 1 to {branches}, or just Enter to keep them all for now."
-}
-
-fn with_script(text: Str, scene: fn()) {
+// Runs `scene` on a machine whose file "script" holds `text`.
+pub fn with_script(text: Str, scene: fn()) {
   scenarios.run(main, autostart: false, files: [("script", text)], scene)
 }
 
+// The script has to print just this, with the packet counts of the default seed.
+pub fn expect_output(text: Str, expected: Str, input: Str = "") {
+  with_script(text, () => {
+    expect run_command("script", input: input)
+      == CommandResult { exit_code: 0, stdout: "{expected}\n" }
+  })
+}
+
 // Leaves out the packet counts, which are all that the seed should change.
-fn printed(result: CommandResult) -> Text {
+pub fn printed(result: CommandResult) -> Text {
   expect result.exit_code == 0 and result.stderr == ""
   result.stdout.lines().filter(line => not line.starts_with("Synced ")).join("\n")
+}
+
+pub fn prompt(story: Str, branches: Int = 2) -> Text {
+  "Which branch of {story} do you keep? "
+    + "Type 1 to {branches}, or just Enter to keep them all for now."
 }
 
 test "the example merges alike, whatever the network does" (seed: u32) with scenarios {
@@ -68,7 +77,7 @@ test "a choice keeps every badge, and a third branch that wasn't shown" with sce
     sync
     phone: choose war 2
     """
-  with_script(declarations + lines, () => {
+  with_script(war_game + lines, () => {
     expect printed(run_command("script")) == """
       phone (without its unsaved progress):
         badges  knight
@@ -92,7 +101,7 @@ test "nothing is asked if one device just got further, or both did the same" wit
     handheld: advance war ally=crown
     handheld: advance war reward=sword
     """
-  with_script(declarations + lines, () => {
+  with_script(war_game + lines, () => {
     expect printed(run_command("script"))
       == "Merged save:\n  badges  -\n  war     ally=crown reward=sword"
   })
@@ -127,13 +136,6 @@ test "nothing is asked about a point on either of two routes that met" with scen
   with_script(text, () => {
     ending = if going_on.contains("choose") { "lair" } else { "hoard" }
     expect printed(run_command("script")).ends_with("Merged save:\n  quest  at={ending}")
-  })
-}
-
-fn expect_output(text: Str, expected: Str, input: Str = "") {
-  with_script(text, () => {
-    expect run_command("script", input: input)
-      == CommandResult { exit_code: 0, stdout: "{expected}\n" }
   })
 }
 
@@ -421,7 +423,7 @@ test "a choice is from the list that was shown last" with scenarios {
     phone: show
     phone: choose war 2
     """
-  with_script(declarations + lines, () => {
+  with_script(war_game + lines, () => {
     expect printed(run_command("script")).ends_with("""
           2) ally=pirates reward=ship (played on handheld)
           3) ally=rebels reward=bow (played on phone)
@@ -478,7 +480,7 @@ test "an answer that isn't even text is asked for again" with scenarios {
 }
 
 test "a refusal is reported, and the script goes on" with scenarios {
-  with_script(declarations + "phone: choose war 1\nphone: collect badges outlaw", () => {
+  with_script(war_game + "phone: choose war 1\nphone: collect badges outlaw", () => {
     expect printed(run_command("script")) == """
       Line 6 was refused: no choice has been shown for that story.
       Merged save:
@@ -636,268 +638,6 @@ test "a game needs a device, but no fields" with scenarios {
   })
 }
 
-test "coins that were saved count once, and the opening once for the player" with scenarios {
-  text = """
-    wallet coins 100
-    total minutes
-    device console
-    device phone
-    console: earn coins 50
-    console: spend coins 151
-    console: spend coins 120
-    console: add minutes 30
-    console: save
-    phone: earn coins 20
-    phone: save
-    phone: earn coins 500
-    phone: spend coins 7
-    phone: show
-    phone: crash
-    sync
-    phone: show
-    phone: spend coins 51
-    phone: spend coins 50
-    """
-  expected = """
-    Line 6 was refused: that wallet doesn't hold enough.
-    phone (without its unsaved progress):
-      coins    120 (earned 120, spent 0)
-      minutes  0
-    phone:
-      coins    50 (earned 170, spent 120)
-      minutes  30 (console 30)
-    Line 18 was refused: that wallet doesn't hold enough.
-    Synced 2 devices. Packets so far: 46 sent, 11 lost, 8 repeated.
-    Merged save:
-      coins    0 (earned 170, spent 170)
-      minutes  30 (console 30)
-    """
-  expect_output(text, expected)
-}
-
-test "an item is charged once, at its lowest price, and lost with its price" with scenarios {
-  text = """
-    wallet coins 100
-    collection gear
-    device console
-    device phone
-    console: earn coins 10
-    console: buy coins 60 gear sword
-    console: buy coins 60 gear sword
-    console: collect gear cape
-    console: buy coins 5 gear cape
-    console: save
-    console: buy coins 30 gear shield
-    console: crash
-    console: show
-    phone: earn coins 5
-    phone: buy coins 45 gear sword
-    phone: buy coins 25 gear cape
-    phone: buy coins 36 gear boots
-    phone: save
-    """
-  expected = """
-    Line 7 was refused: that item is already owned.
-    Line 9 was refused: that item is already owned.
-    console:
-      coins  50 (earned 110, spent 60)
-      gear   cape, sword
-    Line 17 was refused: that wallet doesn't hold enough.
-    Synced 2 devices. Packets so far: 21 sent, 3 lost, 4 repeated.
-    Merged save:
-      coins  45 (earned 115, spent 70)
-      gear   cape, sword
-    """
-  expect_output(text, expected)
-}
-
-test "coins spent twice apart leave a debt, and all that was bought" with scenarios {
-  text = """
-    wallet coins 100
-    collection gear
-    device console
-    device phone
-    device cloud
-    phone: offline
-    console: buy coins 80 gear sword
-    console: spend coins 10
-    console: save
-    sync
-    phone: buy coins 70 gear bow
-    phone: spend coins 5
-    phone: save
-    console: offline
-    phone: online
-    sync
-    phone: show
-    phone: spend coins 1
-    phone: earn coins 70
-    phone: buy coins 6 gear map
-    phone: buy coins 5 gear map
-    """
-  expected = """
-    phone:
-      coins  -65 (earned 100, spent 165)
-      gear   bow, sword
-    Line 18 was refused: that wallet doesn't hold enough.
-    Line 20 was refused: that wallet doesn't hold enough.
-    Synced 3 devices. Packets so far: 133 sent, 41 lost, 20 repeated.
-    Merged save:
-      coins  0 (earned 170, spent 170)
-      gear   bow, map, sword
-    """
-  expect_output(text, expected)
-}
-
-test "an item is charged to the first wallet declared, and sums are exact" with scenarios {
-  text = """
-    wallet coins 100
-    wallet gems 9223372036854775807
-    collection gear
-    device console
-    device phone
-    device handheld
-    console: buy gems 3 gear sword
-    console: earn gems 9223372036854775807
-    console: earn gems 1
-    console: save
-    console: show
-    phone: buy coins 60 gear sword
-    phone: spend gems 2
-    phone: save
-    handheld: buy coins 50 gear sword
-    handheld: buy gems 4 gear cape
-    handheld: earn gems 10
-    handheld: save
-    """
-  expected = """
-    Line 9 was refused: that total is too large to add to.
-    console:
-      coins  100 (earned 100, spent 0)
-      gems   18446744073709551611 (earned 18446744073709551614, spent 3)
-      gear   sword
-    Synced 3 devices. Packets so far: 64 sent, 19 lost, 5 repeated.
-    Merged save:
-      coins  50 (earned 100, spent 50)
-      gems   18446744073709551618 (earned 18446744073709551624, spent 6)
-      gear   cape, sword
-    """
-  expect_output(text, expected)
-}
-
-test "a quest that's finished twice pays once, and a step may take pay back" with scenarios {
-  text = """
-    wallet coins 10
-    story hunt wolf=alive bounty=0
-    story heist stage=plan cut=5
-    pays hunt bounty coins
-    pays heist cut coins
-    device console
-    device phone
-    console: show
-    console: advance hunt wolf=slain bounty=200
-    console: advance heist stage=vault cut=50
-    console: save
-    phone: advance hunt wolf=slain bounty=200
-    phone: advance heist stage=vault cut=50
-    phone: advance heist stage=away cut=300
-    phone: spend coins 500
-    phone: save
-    sync
-    console: show
-    console: advance heist stage=caught cut=0
-    """
-  expected = """
-    console:
-      coins  15 (earned 15, spent 0)
-      hunt   wolf=alive bounty=0
-      heist  stage=plan cut=5
-    console:
-      coins  10 (earned 510, spent 500)
-      hunt   wolf=slain bounty=200
-      heist  stage=away cut=300
-    Synced 2 devices. Packets so far: 46 sent, 11 lost, 8 repeated.
-    Merged save:
-      coins  -290 (earned 210, spent 500)
-      hunt   wolf=slain bounty=200
-      heist  stage=caught cut=0
-    """
-  expect_output(text, expected)
-}
-
-test "a diverged story pays each wallet the least, until a branch is chosen" with scenarios {
-  text = """
-    wallet coins 0
-    wallet gems 0
-    collection gear
-    story war ally=none wage=0 loot=0 jewels=0
-    pays war wage coins
-    pays war loot coins
-    pays war jewels gems
-    device console
-    device phone
-    console: advance war ally=crown wage=500 jewels=1
-    console: buy coins 400 gear horse
-    console: save
-    phone: advance war ally=rebels wage=100 loot=200 jewels=8
-    phone: save
-    """
-  expected = """
-    Synced 2 devices. Packets so far: 21 sent, 3 lost, 4 repeated.
-    Merged save:
-      coins  -100 (earned 300, spent 400)
-      gems   1 (earned 1, spent 0)
-      gear   horse
-      war    has diverged:
-        1) ally=crown wage=500 loot=0 jewels=1 (played on console)
-        2) ally=rebels wage=100 loot=200 jewels=8 (played on phone)
-    {prompt("war")}
-    Synced 2 devices. Packets so far: 46 sent, 11 lost, 8 repeated.
-    Merged save:
-      coins  -100 (earned 300, spent 400)
-      gems   8 (earned 8, spent 0)
-      gear   horse
-      war    ally=rebels wage=100 loot=200 jewels=8
-    """
-  expect_output(text, expected, input: "2\n")
-}
-
-test "unsaved steps pay by their own branch" with scenarios {
-  text = """
-    wallet coins 0
-    story war ally=none wage=0
-    pays war wage coins
-    device console
-    device phone
-    console: advance war ally=crown wage=500
-    phone: advance war ally=rebels wage=100
-    phone: earn coins 30
-    phone: save
-    sync
-    console: spend coins 531
-    console: spend coins 520
-    console: save
-    console: spend coins 1
-    console: show
-    console: choose war 1
-    console: spend coins 4
-    """
-  expected = """
-    Line 11 was refused: that wallet doesn't hold enough.
-    Line 14 was refused: that wallet doesn't hold enough.
-    console:
-      coins  -390 (earned 130, spent 520)
-      war    has diverged:
-        1) ally=crown wage=500 (played on console)
-        2) ally=rebels wage=100 (played on phone)
-    Synced 2 devices. Packets so far: 31 sent, 9 lost, 0 repeated.
-    Merged save:
-      coins  6 (earned 530, spent 524)
-      war    ally=crown wage=500
-    """
-  expect_output(text, expected)
-}
-
 test "a paying field with a leading zero is a mistake, and nothing runs" with scenarios {
   text = """
     wallet coins 0
@@ -912,23 +652,6 @@ test "a paying field with a leading zero is a mistake, and nothing runs" with sc
     result = run_command("script")
     expect result.exit_code == 2 and result.stdout == ""
     expect result.stderr.starts_with("savemerge: line 7: 'wage' pays a wallet")
-  })
-}
-
-test "what stories pay is added up exactly" with scenarios {
-  most = Int.max_value()
-  text = """
-    wallet coins {most}
-    story war wage={most} loot=0
-    pays war wage coins
-    pays war loot coins
-    device phone
-    phone: advance war loot={most}
-    phone: spend coins {most}
-    """
-  with_script(text, () => {
-    expect run_command("script").stdout
-      .contains("18446744073709551614 (earned 27670116110564327421, spent {most})")
   })
 }
 
@@ -980,261 +703,6 @@ fn coins_moved(plays: [List<Text>], verb: Str, wallet: Str) -> Int {
     .sum()
 }
 
-test "an import brings every kind of field, though both devices are offline" with scenarios {
-  text = """
-    best high_score highest
-    collection gear
-    total minutes
-    story war chapter=1 gold=0
-    wallet coins 100
-    pays war gold coins
-    device console
-    device phone
-    network loss=0 delay=0 repeat=0
-    console: offline
-    phone: offline
-    console: score high_score 900
-    console: add minutes 40
-    console: advance war chapter=2 gold=50
-    console: buy coins 120 gear sword
-    console: save
-    phone: import console
-    phone: show
-    phone: buy coins 10 gear sword
-    phone: spend coins 31
-    phone: advance war chapter=3 gold=80
-    phone: add minutes 25
-    console: add minutes 5
-    """
-  expected = """
-    phone:
-      high_score  900
-      gear        sword
-      minutes     40 (console 40)
-      war         chapter=2 gold=50
-      coins       30 (earned 150, spent 120)
-    Line 19 was refused: that item is already owned.
-    Line 20 was refused: that wallet doesn't hold enough.
-    Synced 2 devices. Packets so far: 12 sent, 0 lost, 0 repeated.
-    Merged save:
-      high_score  900
-      gear        sword
-      minutes     70 (console 45, phone 25)
-      war         chapter=3 gold=80
-      coins       60 (earned 180, spent 120)
-    """
-  expect_output(text, expected)
-}
-
-test "an import brings only what's saved at that moment" with scenarios {
-  text = """
-    collection gear
-    total minutes
-    device console
-    device phone
-    network loss=0 delay=0 repeat=0
-    console: add minutes 40
-    console: save
-    console: add minutes 10
-    console: collect gear shield
-    phone: import console
-    phone: show
-    console: show
-    console: save
-    phone: show
-    phone: import console
-    phone: import console
-    phone: show
-    phone: add minutes 3
-    console: add minutes 2
-    """
-  expected = """
-    phone:
-      gear     -
-      minutes  40 (console 40)
-    console (without its unsaved progress):
-      gear     -
-      minutes  40 (console 40)
-    phone:
-      gear     -
-      minutes  40 (console 40)
-    phone:
-      gear     shield
-      minutes  50 (console 50)
-    Synced 2 devices. Packets so far: 12 sent, 0 lost, 0 repeated.
-    Merged save:
-      gear     shield
-      minutes  55 (console 52, phone 3)
-    """
-  expect_output(text, expected)
-}
-
-test "an import survives a crash, and leaves unsaved play unsaved" with scenarios {
-  text = """
-    collection gear
-    total minutes
-    device console
-    device phone
-    console: add minutes 40
-    console: save
-    phone: add minutes 7
-    phone: import console
-    phone: crash
-    phone: show
-    console: collect gear sword
-    console: save
-    phone: add minutes 9
-    phone: collect gear map
-    phone: import console
-    phone: show
-    phone: save
-    phone: show
-    console: show
-    console: add minutes 1
-    """
-  expected = """
-    phone:
-      gear     -
-      minutes  40 (console 40)
-    phone (without its unsaved progress):
-      gear     sword
-      minutes  40 (console 40)
-    phone:
-      gear     map, sword
-      minutes  49 (console 40, phone 9)
-    console:
-      gear     sword
-      minutes  40 (console 40)
-    Synced 2 devices. Packets so far: 21 sent, 3 lost, 4 repeated.
-    Merged save:
-      gear     map, sword
-      minutes  50 (console 41, phone 9)
-    """
-  expect_output(text, expected)
-}
-
-test "an import brings rivals but no question, and leaves an open one open" with scenarios {
-  text = """
-    total minutes
-    story war ally=none reward=none
-    device console
-    device handheld
-    device phone
-    network loss=0 delay=0 repeat=0
-    phone: offline
-    console: advance war ally=crown reward=sword
-    console: save
-    handheld: advance war ally=rebels reward=bow
-    handheld: save
-    sync
-    console: show
-    phone: import console
-    phone: choose war 2
-    phone: show
-    console: add minutes 15
-    console: save
-    phone: import console
-    phone: choose war 2
-    phone: show
-    console: add minutes 5
-    handheld: add minutes 8
-    """
-  expected = """
-    console:
-      minutes  0
-      war      has diverged:
-        1) ally=crown reward=sword (played on console)
-        2) ally=rebels reward=bow (played on handheld)
-    Line 15 was refused: no choice has been shown for that story.
-    phone:
-      minutes  0
-      war      has diverged:
-        1) ally=crown reward=sword (played on console)
-        2) ally=rebels reward=bow (played on handheld)
-    phone:
-      minutes  15 (console 15)
-      war      ally=rebels reward=bow
-    Synced 3 devices. Packets so far: 54 sent, 0 lost, 0 repeated.
-    Merged save:
-      minutes  28 (console 20, handheld 8)
-      war      ally=rebels reward=bow
-    """
-  expect_output(text, expected)
-}
-
-test "a sync passes an import on, and its minutes count once" with scenarios {
-  text = """
-    collection achievements
-    total minutes
-    device console
-    device phone
-    device cloud
-    network loss=0 delay=0 repeat=0
-    console: offline
-    console: collect achievements knighted
-    console: add minutes 90
-    console: save
-    phone: import console
-    phone: add minutes 10
-    phone: save
-    console: add minutes 30
-    console: save
-    sync
-    cloud: show
-    console: show
-    """
-  expected = """
-    cloud:
-      achievements  knighted
-      minutes       100 (console 90, phone 10)
-    console:
-      achievements  knighted
-      minutes       120 (console 120)
-    Synced 3 devices. Packets so far: 45 sent, 0 lost, 0 repeated.
-    Merged save:
-      achievements  knighted
-      minutes       130 (console 120, phone 10)
-    """
-  expect_output(text, expected)
-}
-
-test "a save can be imported, played on and imported back" with scenarios {
-  text = """
-    total minutes
-    story quest at=start
-    wallet coins 50
-    device console
-    device phone
-    network loss=0 delay=0 repeat=0
-    console: advance quest at=cave
-    console: add minutes 20
-    console: earn coins 30
-    console: save
-    phone: import console
-    phone: advance quest at=lair
-    phone: add minutes 15
-    phone: spend coins 70
-    phone: save
-    console: import phone
-    console: show
-    console: advance quest at=hoard
-    console: add minutes 5
-    phone: earn coins 4
-    """
-  expected = """
-    console:
-      minutes  35 (console 20, phone 15)
-      quest    at=lair
-      coins    10 (earned 80, spent 70)
-    Synced 2 devices. Packets so far: 12 sent, 0 lost, 0 repeated.
-    Merged save:
-      minutes  40 (console 25, phone 15)
-      quest    at=hoard
-      coins    14 (earned 84, spent 70)
-    """
-  expect_output(text, expected)
-}
-
 test "an import from an unknown device, or from itself, is a mistake" with scenarios {
   source = each("tablet", "phone")
   text = "total minutes\ndevice console\ndevice phone\nphone: show\nphone: import {source}\n"
@@ -1243,109 +711,6 @@ test "an import from an unknown device, or from itself, is a mistake" with scena
     expect result.exit_code == 2 and result.stdout == ""
     expect result.stderr.starts_with("savemerge: line 5: ")
   })
-}
-
-// A copy would break the rules in NOTES.md here.
-test "an import loses nothing that only its own device had saved" with scenarios {
-  text = """
-    best points highest
-    collection gear
-    total minutes
-    story war ally=none
-    wallet coins 100
-    device console
-    device phone
-    console: score points 500
-    console: add minutes 40
-    console: buy coins 30 gear sword
-    console: advance war ally=crown
-    console: save
-    phone: score points 900
-    phone: add minutes 25
-    phone: earn coins 5
-    phone: buy coins 20 gear sword
-    phone: collect gear map
-    phone: advance war ally=rebels
-    phone: save
-    phone: import console
-    phone: show
-    console: show
-    """
-  both = """
-      points   900
-      gear     map, sword
-      minutes  65 (console 40, phone 25)
-      war      has diverged:
-        1) ally=crown (played on console)
-        2) ally=rebels (played on phone)
-      coins    85 (earned 105, spent 20)
-    """
-  with_script(text, () => {
-    expect printed(run_command("script")) == """
-      phone:
-      {both}
-      console:
-        points   500
-        gear     sword
-        minutes  40 (console 40)
-        war      ally=crown
-        coins    70 (earned 100, spent 30)
-      Merged save:
-      {both}
-      {prompt("war")}
-      """
-  })
-}
-
-test "importing an older save doesn't undo a choice" with scenarios {
-  lines = """
-    console: advance war ally=crown
-    console: save
-    phone: advance war ally=rebels
-    phone: save
-    console: import phone
-    phone: import console
-    phone: show
-    phone: choose war 2
-    phone: import console
-    phone: show
-    """
-  with_script(declarations + lines, () => {
-    chosen = "  badges  -\n  war     ally=rebels reward=none"
-    expect printed(run_command("script")).ends_with("phone:\n{chosen}\nMerged save:\n{chosen}")
-  })
-}
-
-test "an import onto a device with a branch of its own keeps both" with scenarios {
-  text = """
-    story q at=start
-    total t
-    device console
-    device phone
-    console: advance q at=cave
-    console: advance q at=lair
-    console: add t 30
-    console: save
-    phone: advance q at=road
-    phone: add t 5
-    phone: save
-    phone: import console
-    phone: show
-    """
-  expect_output(text, """
-    phone:
-      q  has diverged:
-        1) at=lair (played on console)
-        2) at=road (played on phone)
-      t  35 (console 30, phone 5)
-    Synced 2 devices. Packets so far: 11 sent, 2 lost, 2 repeated.
-    Merged save:
-      q  has diverged:
-        1) at=lair (played on console)
-        2) at=road (played on phone)
-      t  35 (console 30, phone 5)
-    {prompt("q")}
-    """)
 }
 
 test "opposite choices aren't asked about again if one is behind the other" with scenarios {
@@ -1395,55 +760,9 @@ test "rivals are listed by character code, one field after another" with scenari
     ("ally=a reward=z", "ally=a reward=é"),
   )
   lines = "console: advance war {second}\nphone: advance war {first}"
-  with_script(declarations + lines, () => {
+  with_script(war_game + lines, () => {
     expect printed(run_command("script"))
       .contains("1) {first} (played on phone)\n    2) {second} (played on console)")
-  })
-}
-
-test "a step that changes no field lets its device spend coins that were taken back"
-    with scenarios {
-  text = """
-    story quest pay=100
-    wallet gold 0
-    pays quest pay gold
-    device console
-    device phone
-    console: advance quest pay=0
-    console: save
-    phone: advance quest pay=100
-    phone: import console
-    phone: spend gold 100
-    """
-  with_script(text, () => {
-    expect printed(run_command("script"))
-      == "Merged save:\n  quest  pay=0\n  gold   -100 (earned 0, spent 100)"
-  })
-}
-
-test "what a rejected branch's reward bought is kept, and leaves a debt" with scenarios {
-  text = """
-    story war gold=0 gems=0
-    collection gear
-    wallet gold 0
-    wallet gems 0
-    pays war gold gold
-    pays war gems gems
-    device console
-    device phone
-    console: advance war gold=100
-    console: buy gold 100 gear sword
-    phone: advance war gems=100
-    phone: buy gems 100 gear bow
-    """
-  with_script(text, () => {
-    expect printed(run_command("script", input: "2\n")).ends_with("""
-      Merged save:
-        war   gold=100 gems=0
-        gear  bow, sword
-        gold  0 (earned 100, spent 100)
-        gems  -100 (earned 0, spent 100)
-      """)
   })
 }
 
