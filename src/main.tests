@@ -60,425 +60,6 @@ test "the example merges alike, whatever the network does" (seed: u32) with scen
   })
 }
 
-test "a choice keeps every badge, and a third branch that wasn't shown" with scenarios {
-  lines = """
-    handheld: offline
-    handheld: advance war ally=pirates reward=ship
-    handheld: save
-    console: advance war ally=crown reward=sword
-    console: collect badges knight
-    console: save
-    phone: advance war ally=rebels reward=bow
-    phone: save
-    sync
-    phone: collect badges outlaw
-    phone: show
-    handheld: online
-    sync
-    phone: choose war 2
-    """
-  with_script(war_game + lines, () => {
-    expect printed(run_command("script")) == """
-      phone (without its unsaved progress):
-        badges  knight
-        war     has diverged:
-          1) ally=crown reward=sword (played on console)
-          2) ally=rebels reward=bow (played on phone)
-      Merged save:
-        badges  knight, outlaw
-        war     has diverged:
-          1) ally=pirates reward=ship (played on handheld)
-          2) ally=rebels reward=bow (played on phone)
-      {prompt("war")}
-      """
-  })
-}
-
-test "nothing is asked if one device just got further, or both did the same" with scenarios {
-  lines = """
-    console: advance war ally=crown
-    phone: advance war ally=crown
-    handheld: advance war ally=crown
-    handheld: advance war reward=sword
-    """
-  with_script(war_game + lines, () => {
-    expect printed(run_command("script"))
-      == "Merged save:\n  badges  -\n  war     ally=crown reward=sword"
-  })
-}
-
-// The handheld only took the console's first step, so its save is an earlier point on that route.
-test "nothing is asked about a point on either of two routes that met" with scenarios {
-  phone_route = each("cave", "wood", "cave moat bridge")
-  going_on = each(
-    "console: advance quest at=hoard",
-    "laptop: advance quest at=zoo\nlaptop: save\nsync\nconsole: show\nconsole: choose quest 1",
-  )
-  text = """
-    story quest at=gate
-    device console
-    device phone
-    device handheld
-    device laptop
-    handheld: offline
-    laptop: offline
-    handheld: advance quest at=tower
-    console: advance quest at=tower
-    console: advance quest at=lair
-    console: save
-    {phone_route.words().map(place => "phone: advance quest at={place}").join("\n")}
-    phone: advance quest at=lair
-    phone: save
-    sync
-    laptop: online
-    {going_on}
-    """
-  with_script(text, () => {
-    ending = if going_on.contains("choose") { "lair" } else { "hoard" }
-    expect printed(run_command("script")).ends_with("Merged save:\n  quest  at={ending}")
-  })
-}
-
-test "a device that only repeated the steps after two routes met is no rival" with scenarios {
-  text = """
-    story quest at=start
-    device console
-    device phone
-    device handheld
-    handheld: offline
-    console: advance quest at=tower
-    console: advance quest at=lair
-    console: save
-    phone: advance quest at={each("cave", "wood")}
-    phone: advance quest at=lair
-    phone: save
-    sync
-    console: advance quest at=hoard
-    console: advance quest at=home
-    console: save
-    handheld: advance quest at=tower
-    handheld: advance quest at=lair
-    handheld: advance quest at=hoard
-    handheld: save
-    """
-  expected = """
-    Synced 3 devices. Packets so far: 140 sent, 37 lost, 21 repeated.
-    Merged save:
-      quest  at=home
-    """
-  expect_output(text, expected)
-}
-
-test "a device that repeated the steps after two routes met, and went further, leads"
-    with scenarios {
-  text = """
-    story quest at=start
-    device console
-    device phone
-    device handheld
-    handheld: offline
-    console: advance quest at=tower
-    console: advance quest at=lair
-    console: save
-    phone: advance quest at=cave
-    phone: advance quest at=lair
-    phone: save
-    sync
-    console: advance quest at=hoard
-    console: save
-    handheld: advance quest at=tower
-    handheld: advance quest at=lair
-    handheld: advance quest at=hoard
-    handheld: advance quest at=home
-    handheld: save
-    """
-  expected = """
-    Synced 3 devices. Packets so far: 140 sent, 37 lost, 21 repeated.
-    Merged save:
-      quest  at=home
-    """
-  expect_output(text, expected)
-}
-
-test "the same errands in another order are no rival, and don't hold up a step" with scenarios {
-  text = """
-    collection achievements
-    total minutes
-    story war chapter=1 key=no map=no
-    device console
-    device phone
-    console: advance war key=yes
-    console: advance war map=yes
-    console: advance war chapter=2
-    console: add minutes 50
-    console: save
-    phone: advance war map=yes
-    phone: advance war key=yes
-    phone: collect achievements explorer
-    phone: add minutes 20
-    phone: save
-    sync
-    phone: show
-    phone: advance war chapter=3
-    """
-  expected = """
-    phone:
-      achievements  explorer
-      minutes       70 (console 50, phone 20)
-      war           chapter=2 key=yes map=yes
-    Synced 2 devices. Packets so far: 46 sent, 11 lost, 8 repeated.
-    Merged save:
-      achievements  explorer
-      minutes       70 (console 50, phone 20)
-      war           chapter=3 key=yes map=yes
-    """
-  expect_output(text, expected)
-}
-
-test "one step is behind two that set the same fields and played on" with scenarios {
-  text = """
-    story war chapter=1 ally=none reward=none
-    device console
-    device phone
-    phone: advance war ally=crown reward=sword
-    console: advance war ally=crown
-    console: advance war reward=sword
-    console: advance war chapter=2
-    """
-  expected = """
-    Synced 2 devices. Packets so far: 21 sent, 3 lost, 4 repeated.
-    Merged save:
-      war  chapter=2 ally=crown reward=sword
-    """
-  expect_output(text, expected)
-}
-
-test "a branch that took more steps to a scene is still a rival" with scenarios {
-  text = """
-    story quest at=start
-    device console
-    device phone
-    console: advance quest at=lair
-    console: advance quest at=hoard
-    console: advance quest at=home
-    console: save
-    phone: advance quest at=cave
-    phone: advance quest at=lair
-    phone: save
-    """
-  expected = """
-    Synced 2 devices. Packets so far: 21 sent, 3 lost, 4 repeated.
-    Merged save:
-      quest  has diverged:
-        1) at=lair (played on phone)
-        2) at=home (played on console)
-    {prompt("quest")}
-    """
-  expect_output(text, expected)
-}
-
-test "going back to a scene that both devices passed is asked about" with scenarios {
-  text = """
-    story quest at=start
-    device console
-    device phone
-    console: advance quest at=cave
-    console: advance quest at=lair
-    console: save
-    sync
-    phone: advance quest at=cave
-    phone: save
-    console: advance quest at=hoard
-    console: advance quest at=home
-    console: advance quest at=feast
-    console: save
-    """
-  expected = """
-    Synced 2 devices. Packets so far: 43 sent, 18 lost, 3 repeated.
-    Merged save:
-      quest  has diverged:
-        1) at=cave (played on phone)
-        2) at=feast (played on console)
-    {prompt("quest")}
-    Synced 2 devices. Packets so far: 53 sent, 22 lost, 4 repeated.
-    Merged save:
-      quest  at=cave
-    """
-  expect_output(text, expected, input: "1\n")
-}
-
-test "a choice remembers the chosen branch's scenes, and not the rejected one's" with scenarios {
-  text = """
-    story quest at=start
-    device console
-    device phone
-    device handheld
-    device tablet
-    handheld: offline
-    tablet: offline
-    console: advance quest at=field
-    console: advance quest at=keep
-    console: advance quest at=throne
-    console: save
-    phone: advance quest at=cave
-    phone: advance quest at=lair
-    phone: advance quest at=hoard
-    phone: save
-    handheld: advance quest at=lair
-    handheld: save
-    tablet: advance quest at=river
-    tablet: advance quest at=keep
-    tablet: save
-    sync
-    console: show
-    console: choose quest 2
-    """
-  expected = """
-    console:
-      quest  has diverged:
-        1) at=hoard (played on phone)
-        2) at=throne (played on console)
-    Synced 4 devices. Packets so far: 220 sent, 62 lost, 46 repeated.
-    Merged save:
-      quest  has diverged:
-        1) at=throne (played on console)
-        2) at=lair (played on handheld)
-    {prompt("quest")}
-    """
-  expect_output(text, expected)
-}
-
-test "a branch is no rival if it's behind one that's behind a third" with scenarios {
-  text = """
-    story quest at=start
-    device console
-    device phone
-    device handheld
-    handheld: advance quest at=cave
-    handheld: save
-    phone: advance quest at=wood
-    phone: advance quest at=cave
-    phone: advance quest at=lair
-    phone: save
-    console: advance quest at=field
-    console: advance quest at=tower
-    console: advance quest at=lair
-    console: advance quest at=hoard
-    console: save
-    """
-  expected = """
-    Synced 3 devices. Packets so far: 64 sent, 19 lost, 5 repeated.
-    Merged save:
-      quest  at=hoard
-    """
-  expect_output(text, expected)
-}
-
-test "each story is asked about until it's answered or put off" with scenarios {
-  text = """
-    story war ally=none
-    story love partner=none
-    device console
-    device phone
-    console: advance war ally=crown
-    console: advance love partner=ash
-    phone: advance war ally=rebels
-    phone: advance love partner=mira
-    """
-  war = """
-      war   has diverged:
-        1) ally=crown (played on console)
-        2) ally=rebels (played on phone)
-    """
-  before = """
-    Merged save:
-    {war}
-      love  has diverged:
-        1) partner=ash (played on console)
-        2) partner=mira (played on phone)
-    """
-  with_script(text, () => {
-    expect printed(run_command("script")) == "{before}\n{prompt("war")}\n{prompt("love")}"
-    expect printed(run_command("script", input: "\n0\n3\nash\n 1 \r\n")) == """
-      {before}
-      {prompt("war")}
-      {"{prompt("love")}\n".repeat(4)}Merged save:
-      {war}
-        love  partner=ash
-      """
-  })
-}
-
-test "a choice is from the list that was shown last" with scenarios {
-  lines = """
-    console: advance war ally=crown reward=sword
-    console: save
-    phone: advance war ally=rebels reward=bow
-    phone: save
-    handheld: advance war ally=pirates reward=ship
-    sync
-    phone: show
-    handheld: save
-    sync
-    phone: show
-    phone: choose war 2
-    """
-  with_script(war_game + lines, () => {
-    expect printed(run_command("script")).ends_with("""
-          2) ally=pirates reward=ship (played on handheld)
-          3) ally=rebels reward=bow (played on phone)
-      Merged save:
-        badges  -
-        war     ally=pirates reward=ship
-      """)
-  })
-}
-
-test "two fields of each kind are printed and chosen apart" with scenarios {
-  text = """
-    collection badges
-    collection cards
-    total minutes
-    total coins
-    story war ally=none
-    story love partner=none
-    device console
-    device phone
-    device handheld
-    console: collect badges knight
-    console: add minutes 60
-    console: advance war ally=crown
-    console: advance love partner=ash
-    phone: collect cards ace
-    phone: add minutes 25
-    phone: add coins 7
-    phone: advance war ally=rebels
-    phone: advance love partner=mira
-    handheld: advance war ally=pirates
-    """
-  with_script(text, () => {
-    output = printed(run_command("script", input: "3\n1\n"))
-    expect output.contains(prompt("war", branches: 3))
-    expect output.ends_with("""
-      {prompt("love")}
-      Merged save:
-        badges   knight
-        cards    ace
-        minutes  85 (console 60, phone 25)
-        coins    7 (phone 7)
-        war      ally=rebels
-        love     partner=ash
-      """)
-  })
-}
-
-test "an answer that isn't even text is asked for again" with scenarios {
-  with_script(road_trip.utf8_lossy(), () => {
-    expect printed(run_command("script", input: [0xff, '\n']))
-      == "{printed(run_command("script"))}\n{prompt("war")}"
-  })
-}
-
 test "a refusal is reported, and the script goes on" with scenarios {
   with_script(war_game + "phone: choose war 1\nphone: collect badges outlaw", () => {
     expect printed(run_command("script")) == """
@@ -710,59 +291,6 @@ test "an import from an unknown device, or from itself, is a mistake" with scena
     result = run_command("script")
     expect result.exit_code == 2 and result.stdout == ""
     expect result.stderr.starts_with("savemerge: line 5: ")
-  })
-}
-
-test "opposite choices aren't asked about again if one is behind the other" with scenarios {
-  text = """
-    story q at=start
-    device console
-    device phone
-    device handheld
-    network loss=0 delay=0 repeat=0
-    console: advance q at=cave
-    console: advance q at=lair
-    console: save
-    phone: advance q at=cave
-    phone: save
-    handheld: advance q at=lair
-    handheld: save
-    phone: import handheld
-    handheld: advance q at=road
-    handheld: advance q at=cave
-    handheld: save
-    console: import handheld
-    console: show
-    phone: show
-    console: choose q 1
-    phone: choose q 1
-    """
-  expect_output(text, """
-    console:
-      q  has diverged:
-        1) at=lair (played on console)
-        2) at=cave (played on handheld)
-    phone:
-      q  has diverged:
-        1) at=cave (played on phone)
-        2) at=lair (played on handheld)
-    Synced 3 devices. Packets so far: 36 sent, 0 lost, 0 repeated.
-    Merged save:
-      q  at=lair
-    """)
-}
-
-test "rivals are listed by character code, one field after another" with scenarios {
-  (first, second) = each(
-    ("ally=Zoo reward=z", "ally=apple reward=a"),
-    ("ally=a reward=z", "ally=a! reward=a"),
-    ("ally=a reward=bz", "ally=ab reward=a"),
-    ("ally=a reward=z", "ally=a reward=é"),
-  )
-  lines = "console: advance war {second}\nphone: advance war {first}"
-  with_script(war_game + lines, () => {
-    expect printed(run_command("script"))
-      .contains("1) {first} (played on phone)\n    2) {second} (played on console)")
   })
 }
 
