@@ -154,3 +154,126 @@ test "opposite choices aren't asked about again if one is behind the other" with
       q  at=lair
     """)
 }
+
+test "a diverged story waits for a choice that was shown since the last crash" with scenarios {
+  text = """
+    story war ally=none
+    device console
+    device phone
+    console: advance war ally=crown
+    console: save
+    phone: advance war ally=rebels
+    phone: save
+    sync
+    phone: advance war ally=pirates
+    phone: show
+    phone: choose war 3
+    phone: crash
+    phone: choose war 2
+    phone: show
+    phone: choose war 2
+    phone: advance war ally=pirates
+    """
+  expected = """
+    Line 9 was refused: that story has diverged, so a branch has to be chosen first.
+    phone:
+      war  has diverged:
+        1) ally=crown (played on console)
+        2) ally=rebels (played on phone)
+    Line 11 was refused: no branch with that number was shown.
+    Line 13 was refused: no choice has been shown for that story.
+    phone:
+      war  has diverged:
+        1) ally=crown (played on console)
+        2) ally=rebels (played on phone)
+    Synced 2 devices. Packets so far: 46 sent, 11 lost, 8 repeated.
+    Merged save:
+      war  ally=pirates
+    """
+  expect_output(text, expected)
+}
+
+test "a branch that arrives after the question is asked about at the end" with scenarios {
+  text = """
+    collection badges
+    story war ally=none reward=none
+    device console
+    device phone
+    device handheld
+    handheld: offline
+    handheld: advance war ally=pirates reward=ship
+    handheld: collect badges sailor
+    handheld: save
+    console: advance war ally=crown reward=sword
+    console: collect badges knight
+    console: save
+    phone: advance war ally=rebels reward=bow
+    phone: save
+    sync
+    phone: show
+    handheld: online
+    sync
+    phone: choose war 2
+    """
+  expected = """
+    phone:
+      badges  knight
+      war     has diverged:
+        1) ally=crown reward=sword (played on console)
+        2) ally=rebels reward=bow (played on phone)
+    Synced 3 devices. Packets so far: 140 sent, 39 lost, 20 repeated.
+    Merged save:
+      badges  knight, sailor
+      war     has diverged:
+        1) ally=pirates reward=ship (played on handheld)
+        2) ally=rebels reward=bow (played on phone)
+    {prompt("war")}
+    """
+  expect_output(text, expected)
+}
+
+test "two devices are asked again only where they chose differently" with scenarios {
+  text = """
+    story war ally=none
+    story love partner=none
+    device console
+    device phone
+    console: advance war ally=crown
+    console: advance love partner=ash
+    console: save
+    phone: advance war ally=rebels
+    phone: advance love partner=mira
+    phone: save
+    sync
+    console: show
+    phone: show
+    console: choose war 2
+    console: choose love 2
+    phone: choose war 1
+    phone: choose love 2
+    """
+  expected = """
+    console:
+      war   has diverged:
+        1) ally=crown (played on console)
+        2) ally=rebels (played on phone)
+      love  has diverged:
+        1) partner=ash (played on console)
+        2) partner=mira (played on phone)
+    phone:
+      war   has diverged:
+        1) ally=crown (played on console)
+        2) ally=rebels (played on phone)
+      love  has diverged:
+        1) partner=ash (played on console)
+        2) partner=mira (played on phone)
+    Synced 2 devices. Packets so far: 42 sent, 13 lost, 5 repeated.
+    Merged save:
+      war   has diverged:
+        1) ally=crown (played on console)
+        2) ally=rebels (played on phone)
+      love  partner=mira
+    {prompt("war")}
+    """
+  expect_output(text, expected)
+}

@@ -1,6 +1,6 @@
 // The lines that `--random` makes up, and the save that they have to end in.
-import server/scenarios { run_command }
-import ../main { printed, with_script }
+import server/scenarios { CommandResult, run_command }
+import ../main { printed, prompt, with_script }
 
 const whole_game = """
   best points highest
@@ -117,5 +117,50 @@ test "random lines can be replayed as a script" with scenarios {
     scenarios.write_file("replay", game + made_up_lines(output).join("\n"))
     expect run_command("replay --seed 3").stdout.lines()
       == output.lines().filter(line => not line.starts_with("> "))
+  })
+}
+
+test "a seed always makes up the same lines" with scenarios {
+  text = """
+    best points highest
+    collection gear
+    total minutes
+    story war ally=none wage=0
+    wallet coins 100
+    pays war wage coins
+    device console
+    device phone
+    """
+  expected = """
+    > console: offline
+    > console: score points 567
+    > phone: offline
+    > phone: add minutes 19
+    > phone: save
+    > phone: advance war ally=phone-151 wage=151
+    > phone: score points 938
+    > phone: collect gear item-13
+    > phone: save
+    > console: save
+    > phone: crash
+    > wait 3
+    > console: save
+    > phone: spend coins 38
+    > console: save
+    > console: advance war ally=console-2 wage=2
+    Synced 2 devices. Packets so far: 25 sent, 6 lost, 10 repeated.
+    Merged save:
+      points   938
+      gear     item-13
+      minutes  19 (phone 19)
+      war      has diverged:
+        1) ally=console-2 wage=2 (played on console)
+        2) ally=phone-151 wage=151 (played on phone)
+      coins    64 (earned 102, spent 38)
+    {prompt("war")}
+    """
+  with_script(text, () => {
+    expect run_command("script --seed 6 --random 16")
+      == CommandResult { exit_code: 0, stdout: "{expected}\n" }
   })
 }

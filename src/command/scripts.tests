@@ -23,6 +23,20 @@ test "a game needs a device, but no fields" with scenarios {
   })
 }
 
+test "a device that's declared after an event is a mistake, and nothing runs" with scenarios {
+  text = """
+    total minutes
+    device console
+    console: add minutes 5
+    console: show
+    device phone
+    """
+  reason = "savemerge: line 5: devices have to be declared before anything happens\n"
+  with_script(text, () => {
+    expect run_command("script") == CommandResult { exit_code: 2, stderr: reason }
+  })
+}
+
 test "a paying field with a leading zero is a mistake, and nothing runs" with scenarios {
   text = """
     wallet coins 0
