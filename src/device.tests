@@ -1,7 +1,23 @@
+import ./quest { listed_endings }
+
+// Each story here has one field. It opens at a number, so that it can pay a wallet.
+const opening = "3"
+const sword = Item { collection: "gear", name: "sword" }
+
+fn coins() -> Wallet { Wallet { id: 0, opening: 100 } }
+fn gems() -> Wallet { Wallet { id: 1, opening: 10 } }
+
+// The quest's only field pays this wallet.
+fn wages() -> Wallet {
+  var wallet = Wallet { id: 2, opening: 0 }
+  wallet.add_paying_field("quest", Scene([opening]), 0)
+  wallet
+}
+
 fn minutes(amount: Count) -> Play { :add("minutes", amount) }
 
-fn go_to(place: Str) -> Play {
-  :advance("quest", Scene(["gate"]), Map.of_pairs([(0, place)]))
+fn step(to: Str, story: Str = "quest") -> Play {
+  :advance(story, Scene([opening]), Map.of_pairs([(0, to)]))
 }
 
 fn after(name: Str, plays: [Play]) -> Device {
@@ -22,26 +38,24 @@ fn Device.confirm(edit self, offer: Packet) -> Packet {
 
 fn Device.hear_from(edit self, other: Device) { _ = @confirm(other.offer_to(self)) }
 
-fn endings(device: Device) -> Text {
-  rivals.of(device.saved.story("quest")).map(rival => rival.scene().values()[0]).join(" ")
-}
+fn Device.quest(self) -> Story { @saved.story("quest") }
 
 fn diverged() -> Device {
-  var phone = after("phone", [go_to("cave")])
-  phone.hear_from(after("console", [go_to("tower")]))
+  var phone = after("phone", [step("cave")])
+  phone.hear_from(after("console", [step("tower")]))
   phone
 }
 
 test "a crash loses what wasn't saved, and nothing else" {
-  var phone = after("phone", [minutes(10), minutes(5), go_to("cave")])
+  var phone = after("phone", [minutes(10), minutes(5), step("cave")])
   phone.play(minutes(100))
-  phone.play(go_to("lair"))
+  phone.play(step("lair"))
   phone.crash()
   phone.play(minutes(1))
   phone.save()
   phone.save()
   expect phone.saved.sum(:field("minutes")) == 16
-  expect endings(phone) == "cave"
+  expect listed_endings(phone.quest()) == "cave"
 }
 
 test "a share that would overflow is refused" {
@@ -52,22 +66,22 @@ test "a share that would overflow is refused" {
 
 test "a branch that arrives during a session is neither mixed in nor overwritten" {
   var phone = Device("phone")
-  phone.play(go_to("cave"))
-  phone.hear_from(after("console", [go_to("tower")]))
-  phone.play(go_to("lair"))
+  phone.play(step("cave"))
+  phone.hear_from(after("console", [step("tower")]))
+  phone.play(step("lair"))
   phone.save()
-  expect endings(phone) == "lair tower"
-  expect phone.play(go_to("hoard")) fails Refusal.diverged
+  expect listed_endings(phone.quest()) == "lair tower"
+  expect phone.play(step("hoard")) fails Refusal.diverged
 }
 
 test "a step that changes nothing is no rival, but it does begin a session" {
   var phone = Device("phone")
-  phone.play(go_to("gate"))
-  phone.hear_from(after("console", [go_to("tower")]))
+  phone.play(step(opening))
+  phone.hear_from(after("console", [step("tower")]))
   plays_on = each(false, true)
-  if plays_on { phone.play(go_to("cave")) }
+  if plays_on { phone.play(step("cave")) }
   phone.save()
-  expect endings(phone) == if plays_on { "cave tower" } else { "tower" }
+  expect listed_endings(phone.quest()) == if plays_on { "cave tower" } else { "tower" }
 }
 
 test "a choice has to be one that was shown, since the last crash" {
@@ -86,31 +100,27 @@ test "a choice survives a crash, along with what was collected before it" {
   _ = phone.ask("quest")
   phone.choose("quest", 1)
   phone.crash()
-  expect endings(phone) == "tower"
+  expect listed_endings(phone.quest()) == "tower"
   expect phone.saved.inventory.has(badge)
 }
 
 test "a choice keeps steps that were unsaved, and so weren't shown" {
-  var phone = after("phone", [go_to("cave")])
-  phone.play(go_to("lair"))
-  phone.hear_from(after("console", [go_to("tower")]))
+  var phone = after("phone", [step("cave")])
+  phone.play(step("lair"))
+  phone.hear_from(after("console", [step("tower")]))
   _ = phone.ask("quest")
   phone.choose("quest", 1)
-  expect endings(phone) == "lair tower"
-}
-
-fn court(partner: Str) -> Play {
-  :advance("romance", Scene(["nobody"]), Map.of_pairs([(0, partner)]))
+  expect listed_endings(phone.quest()) == "lair tower"
 }
 
 test "a choice in one story leaves another's branches, and its question" {
-  var phone = after("phone", [go_to("cave"), court("ash")])
-  phone.hear_from(after("console", [go_to("tower"), court("mira")]))
+  var phone = after("phone", [step("cave"), step("ash", story: "romance")])
+  phone.hear_from(after("console", [step("tower"), step("mira", story: "romance")]))
   romance = phone.saved.story("romance")
   question = phone.ask("romance")
   _ = phone.ask("quest")
   phone.choose("quest", 1)
-  expect endings(phone) == "tower" and phone.saved.story("romance") == romance
+  expect listed_endings(phone.quest()) == "tower" and phone.saved.story("romance") == romance
   expect question is not none and phone.last_question("romance") == question
 }
 
@@ -144,8 +154,6 @@ test "unsaved minutes aren't offered" {
   expect console.saved.sum(:field("minutes")) == 10
 }
 
-fn coins() -> Wallet { Wallet { id: 0, opening: 100 } }
-
 test "a device may spend what has synced in and what it hasn't saved, and no more" {
   var phone = after("phone", [:spend(coins(), 30)])
   phone.play(:earn(coins().id, 5))
@@ -165,9 +173,6 @@ test "a device's earnings and spendings each have a limit, which is tested after
   expect phone.play(:spend(coins(), 100)) fails Refusal.too_large
   expect not phone.has_unsaved()
 }
-
-fn gems() -> Wallet { Wallet { id: 1, opening: 10 } }
-const sword = Item { collection: "gear", name: "sword" }
 
 test "an item that's owned is refused before its price is looked at" {
   var phone = Device("phone")
@@ -200,39 +205,28 @@ test "prices don't count toward the limit on spending" {
   expect phone.balance(coins()) == 0
 }
 
-// The quest's only field pays this wallet.
-fn wages() -> Wallet {
-  var wallet = Wallet { id: 2, opening: 0 }
-  wallet.add_paying_field("quest", Scene(["3"]), 0)
-  wallet
-}
-
-fn paid(coins_so_far: Str) -> Play {
-  :advance("quest", Scene(["3"]), Map.of_pairs([(0, coins_so_far)]))
-}
-
 test "a branch that's only behind another doesn't lower what a story pays" {
-  var phone = after("phone", [paid("10")])
-  phone.hear_from(after("console", [paid("10"), paid("50")]))
+  var phone = after("phone", [step("10")])
+  phone.hear_from(after("console", [step("10"), step("50")]))
   expect phone.balance(wages()) == 50
 }
 
 test "a step that changes nothing holds a wallet to its session's branch" {
   var phone = Device("phone")
-  phone.play(paid("3"))
-  phone.hear_from(after("console", [paid("50")]))
+  phone.play(step(opening))
+  phone.hear_from(after("console", [step("50")]))
   expect phone.balance(wages()) == 3
   phone.save()
   expect phone.balance(wages()) == 50
 }
 
 test "choosing a poorer branch keeps what was bought, saved or not" {
-  var phone = after("phone", [paid("50")])
+  var phone = after("phone", [step("50")])
   phone.play(:buy(wages(), 40, sword))
   if each(false, true) { phone.save() }
-  phone.hear_from(after("console", [paid("10")]))
+  phone.hear_from(after("console", [step("10")]))
   _ = phone.ask("quest")
   phone.choose("quest", 0)
-  expect endings(phone) == "10" and phone.saved.inventory.has(sword)
+  expect listed_endings(phone.quest()) == "10" and phone.saved.inventory.has(sword)
   expect phone.balance(wages()) == -30
 }

@@ -1,9 +1,5 @@
 import random
-
-// A branch of a story that has one field, as in "gate cave".
-fn branch_of(places: Str, device: Str) -> Branch {
-  Branch { path: Frozen.of(places.words().map(place => Scene([place]))), played_on: device }
-}
+import ./quest { branch_of, listed_endings, place_of }
 
 // Each path is played on a device of its own.
 fn story_of(paths: [Str]) -> Story {
@@ -15,34 +11,33 @@ fn story_of(paths: [Str]) -> Story {
   story
 }
 
-fn endings(story: Story) -> Text { of(story).map(rival => rival.scene().values()[0]).join(" ") }
-
 test "only branches that have truly diverged are rivals" {
-  expect endings(story_of([])) == ""
-  expect endings(story_of(["gate tower", "gate cave"])) == "cave tower"
-  expect endings(story_of(["gate cave", "gate cave"])) == "cave"
-  expect endings(story_of(["gate cave", "gate cave lair"])) == "lair"
-  expect endings(story_of(["gate cave lair", "gate tower lair"])) == "lair"
-  expect endings(story_of(["gate cave", "gate cave lair", "gate cave pit"])) == "lair pit"
+  expect listed_endings(story_of([])) == ""
+  expect listed_endings(story_of(["gate tower", "gate cave"])) == "cave tower"
+  expect listed_endings(story_of(["gate cave", "gate cave"])) == "cave"
+  expect listed_endings(story_of(["gate cave", "gate cave lair"])) == "lair"
+  expect listed_endings(story_of(["gate cave lair", "gate tower lair"])) == "lair"
+  expect listed_endings(story_of(["gate cave", "gate cave lair", "gate cave pit"])) == "lair pit"
 }
 
 test "going back to an earlier scene is progress too" {
-  expect endings(story_of(["gate cave gate", "gate cave lair"])) == "gate lair"
-  expect endings(story_of(["gate cave tower", "gate tower cave"])) == "tower cave"
+  expect listed_endings(story_of(["gate cave gate", "gate cave lair"])) == "gate lair"
+  expect listed_endings(story_of(["gate cave tower", "gate tower cave"])) == "tower cave"
 }
 
 test "a scene that the other branch passed is a rival only if it took more steps to reach" {
-  expect endings(story_of(["gate lair", "gate cave lair hoard"])) == "hoard"
-  expect endings(story_of(["gate moat lair", "gate cave lair hoard"])) == "hoard"
-  expect endings(story_of(["gate moat pit lair", "gate cave lair hoard home"])) == "home lair"
+  expect listed_endings(story_of(["gate lair", "gate cave lair hoard"])) == "hoard"
+  expect listed_endings(story_of(["gate moat lair", "gate cave lair hoard"])) == "hoard"
+  expect listed_endings(story_of(["gate moat pit lair", "gate cave lair hoard home"]))
+    == "home lair"
 
   // If it passed there twice, the later time counts.
-  expect endings(story_of(["gate moat pit lair", "gate lair cave lair hoard"])) == "hoard"
+  expect listed_endings(story_of(["gate moat pit lair", "gate lair cave lair hoard"])) == "hoard"
 
   var story = story_of(["gate cave lair", "gate tower lair"])
   for place in ["hoard", "throne"] { go_to(edit story, "phone", place) }
   story.write("handheld", branch_of("gate {each("cave", "tower")} lair hoard", "handheld"), Set())
-  expect endings(story) == "throne"
+  expect listed_endings(story) == "throne"
 }
 
 // The first branch is behind the second, and that's behind the third.
@@ -56,20 +51,20 @@ test "a step remembers a whole chain of branches, and a choice just those behind
 
   go_to(edit story, "phone", "home")
   for place in ["moat", "wood"] { story.write(place, branch_of("gate {place}", place), Set()) }
-  expect endings(story) == if is_chosen { "home moat" } else { "home" }
+  expect listed_endings(story) == if is_chosen { "home moat" } else { "home" }
 }
 
 test "a branch that's only behind a rejected one goes with it" {
   var story = story_of(["gate lair", "gate cave lair hoard", "gate tower"])
   pick(edit story, "phone", ask(story), "tower")
-  expect endings(story) == "tower"
+  expect listed_endings(story) == "tower"
 }
 
 test "another device's copy of a rejected route is asked about again" {
   var story = diverged()
   pick(edit story, "phone", ask(story), "cave")
   story.write("handheld", branch_of("gate tower", "handheld"), Set())
-  expect endings(story) == "cave tower"
+  expect listed_endings(story) == "cave tower"
 }
 
 test "the rivals don't depend on the order in which branches arrived" {
@@ -88,8 +83,7 @@ fn go_to(edit story: Story, device: Str, place: Str) {
 
 fn pick(edit story: Story, device: Str, question: Question?, place: Str) {
   asked = question else panic("there's no question")
-  at = asked.rivals.find_where(rival => rival.scene().values()[0] == place)
-    else panic("it isn't a rival")
+  at = asked.rivals.find_where(rival => place_of(rival) == place) else panic("it isn't a rival")
   choose(edit story, device, asked, at)
 }
 
@@ -115,13 +109,13 @@ test "a story that has diverged waits for a choice" {
   pick(edit story, "phone", ask(story), "tower")
   expect ask(story) is none
   go_to(edit story, "phone", "roof")
-  expect endings(story) == "roof"
+  expect listed_endings(story) == "roof"
 }
 
 test "playing on from an ending that two branches share leaves neither behind" {
   var story = story_of(["gate cave", "gate cave lair", "gate tower lair"])
   go_to(edit story, "phone", "hoard")
-  expect endings(story) == "hoard"
+  expect listed_endings(story) == "hoard"
 }
 
 test "a choice keeps a third branch that arrived after the question" {
@@ -130,7 +124,7 @@ test "a choice keeps a third branch that arrived after the question" {
   go_to(edit third, "handheld", "swamp")
   story.merge(third)
   pick(edit story, "phone", question, "cave")
-  expect endings(story) == "cave swamp"
+  expect listed_endings(story) == "cave swamp"
 }
 
 test "two choices that were made apart are asked again only if they differ" {
@@ -139,7 +133,7 @@ test "two choices that were made apart are asked again only if they differ" {
   pick(edit here, "phone", ask(here), "cave")
   pick(edit there, "console", ask(there), other_choice)
   here.merge(there)
-  expect endings(here) == expected
+  expect listed_endings(here) == expected
 }
 
 test "a branch that was played on before the choice arrived is kept" {
@@ -148,7 +142,7 @@ test "a branch that was played on before the choice arrived is kept" {
   pick(edit here, "phone", ask(here), chosen)
   go_to(edit there, "device0", "lair")
   here.merge(there)
-  expect endings(here) == expected
+  expect listed_endings(here) == expected
 }
 
 test "playing on, and then choosing the other's old branch, on both sides, leaves both" {
@@ -163,7 +157,7 @@ test "playing on, and then choosing the other's old branch, on both sides, leave
   pick(edit here, "device0", ask(here), "tower")
   pick(edit there, "device1", ask(there), "cave")
   here.merge(there)
-  expect endings(here) == "cave tower"
+  expect listed_endings(here) == "cave tower"
 }
 
 type Place = cave | tower | moat
@@ -191,7 +185,7 @@ test "no point on a route that was played on or chosen is a rival when it turns 
     for count in 1..=places.size {
       var late = copy story
       late.write("handheld", branch_of(places[..count].join(" "), "handheld"), Set())
-      expect endings(late) == if is_chosen { "lair" } else { "hoard" }
+      expect listed_endings(late) == if is_chosen { "lair" } else { "hoard" }
     }
   }
 }
@@ -204,7 +198,7 @@ test "no repeat of the steps since two routes met is a rival" (
   var story = story_of([routes[0], routes[1]])
   for place in ["hoard", "home"] { go_to(edit story, "phone", place) }
   story.write("handheld", branch_of("{routes[each(0, 1)]} hoard", "handheld"), Set())
-  expect endings(story) == "home"
+  expect listed_endings(story) == "home"
 }
 
 // Has the devices play, hear from each other and choose at random. Returns each story that any of
@@ -230,7 +224,7 @@ fn wander(seed: Int, devices: [Str], places: [Str]) -> List<Story> {
   held
 }
 
-fn is_listed(story: Story, place: Str) -> Bool { endings(story).words().has(place) }
+fn is_listed(story: Story, place: Str) -> Bool { listed_endings(story).words().has(place) }
 
 test "the rivals don't depend on how places or devices are spelled" (seed: Int) {
   places = ["gate", "cave", "moat", "tower"]

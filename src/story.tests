@@ -1,7 +1,4 @@
-// A branch of a story that has one field, as in "gate cave".
-fn branch_of(places: Str, device: Str = "phone") -> Branch {
-  Branch { path: Frozen.of(places.words().map(place => Scene([place]))), played_on: device }
-}
+import ./quest { branch_of, place_of }
 
 fn merged(a: Story, b: Story) -> Story {
   var story = a
@@ -15,29 +12,28 @@ fn rewritten(story: Story, device: Str, places: Str) -> Story {
   next
 }
 
-fn endings(story: Story) -> Text {
-  story.branches.values().map(branch => branch.scene().values()[0]).sorted().join(" ")
-}
+// Every branch counts here, even one that's behind another.
+fn all_endings(story: Story) -> Text { story.branches.values().map(place_of).sorted().join(" ") }
 
 test "a branch that was replaced doesn't come back with an old copy" {
   early = rewritten(Story {}, "phone", "gate cave")
   late = rewritten(early, "console", "gate cave lair")
-  expect endings(merged(early, late)) == "lair"
-  expect endings(merged(late, early)) == "lair"
+  expect all_endings(merged(early, late)) == "lair"
+  expect all_endings(merged(late, early)) == "lair"
 }
 
 test "branches that were written apart are both kept" {
   start = rewritten(Story {}, "phone", "gate")
   cave = rewritten(start, "phone", "gate cave")
   tower = rewritten(start, "console", "gate tower")
-  expect endings(merged(cave, tower)) == "cave tower"
+  expect all_endings(merged(cave, tower)) == "cave tower"
 }
 
 test "writing often doesn't hide a branch that another device wrote meanwhile" {
   start = rewritten(Story {}, "console", "gate")
   var busy = copy start
   for place in ["cave", "lair", "hoard"] { busy = rewritten(busy, "phone", place) }
-  expect endings(merged(busy, rewritten(start, "console", "gate tower"))) == "hoard tower"
+  expect all_endings(merged(busy, rewritten(start, "console", "gate tower"))) == "hoard tower"
 }
 
 // With a count of each device's own writes for a number, each side here had replaced the other's
@@ -45,7 +41,7 @@ test "writing often doesn't hide a branch that another device wrote meanwhile" {
 test "a merge leaves a branch, even if devices have lost their disks and started again" {
   before = rewritten(rewritten(Story {}, "phone", "gate cave"), "console", "gate cave lair")
   after = rewritten(rewritten(Story {}, "console", "gate tower"), "phone", "gate tower roof")
-  expect endings(merged(before, after)) == "lair roof"
+  expect all_endings(merged(before, after)) == "lair roof"
 }
 
 type Copy3 = Int where 0 <= it <= 2
