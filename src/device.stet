@@ -5,50 +5,15 @@
 //
 // To sync, a device offers its whole save to each peer, over and over, until that peer confirms it.
 // Merging an offer twice, or late, does no harm, so the network needn't promise anything.
+import ./act { Act, Play, Refusal }
 import ./inventory { Item, Payment }
+import ./packet { Message, Packet, Revision }
 import ./rivals { Question }
 import ./save { Save, Total, keeps_progress }
-import ./scene { Scene, Step }
 import ./scores
 import ./story { Branch, Stamp, Story }
 import ./tally { Count, DeviceName, Tally }
-import ./wallet { Wallet, WalletId }
-
-pub type Play =
-  | score(scores.Field, Int)
-  | collect(Item)
-  | add(total: Text, amount: Count)
-  | advance(story: Text, opening: Scene, step: Step)
-  | earn(WalletId, amount: Count)
-  | spend(Wallet, amount: Count)
-  | buy(Wallet, price: Count, Item)
-
-pub spec fn Play.adds_to(self, total: Total) -> Int {
-  match self {
-    :add(name, amount) if total == :field(name) => amount
-    :earn(id, amount) if total == :earned(id) => amount
-    :spend(wallet, amount) if total == :spent(wallet.id) => amount
-    else => 0
-  }
-}
-
-// All that can happen on a device, apart from a sync or an import.
-pub type Act = play(Play) | save | crash | ask(story: Text) | choose(story: Text, at: Int)
-
-pub table Refusal | message: Str {
-  too_large       | "that total is too large to add to"
-  diverged        | "that story has diverged, so a branch has to be chosen first"
-  not_asked       | "no choice has been shown for that story"
-  no_such_branch  | "no branch with that number was shown"
-  already_owned   | "that item is already owned"
-  not_enough      | "that wallet doesn't hold enough"
-}
-
-// Counts the changes to one device's disk.
-pub type Revision = Count
-
-pub type Message = offer(Revision, Frozen<Save>) | confirm(Revision)
-pub data Packet { from: DeviceName, to: DeviceName, message: Message }
+import ./wallet { Wallet }
 
 // All that a crash loses.
 type Memory {

@@ -1,4 +1,5 @@
 import ./quest { listed_endings }
+import ./scene { Scene }
 
 // Each story here has one field. It opens at a number, so that it can pay a wallet.
 const opening = "3"

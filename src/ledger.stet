@@ -1,6 +1,6 @@
 // For proofs. Works out what a total should be from what the players did, without looking at a
 // save.
-import ./device { Act }
+import ./act { Act }
 import ./save { Total }
 import ./tally { DeviceName }
 

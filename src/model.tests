@@ -1,8 +1,10 @@
 // Compares devices with a model that never merges anything. It keeps one diary of all that was ever
 // saved, and notes which entries each device has heard of. The test itself is the network.
 import random
-import ./device { Device, Packet, Refusal }
+import ./act { Play, Refusal }
+import ./device { Device }
 import ./inventory { Item }
+import ./packet { Packet }
 import ./rivals
 import ./scene { Scene, Value }
 import ./scores
@@ -211,7 +213,7 @@ fn Model.end_session(edit self, who: Int, is_saved: Bool) {
 }
 
 fn Model.advance(edit self, who: Int, story: Text, field: Int, value: Text) {
-  play = device.Play.advance(story, Scene(opening), Map.of_pairs([(field, value)]))
+  play = Play.advance(story, Scene(opening), Map.of_pairs([(field, value)]))
   if not @players[who].sessions.has(story) {
     if @endings(story, @players[who].heard).size > 1 {
       expect @players[who].device.play(play) fails Refusal.diverged
@@ -272,8 +274,8 @@ fn Model.pay(edit self, who: Int, id: WalletId, amount: Int, item: Item?) {
   expect @players[who].device.balance(wallet) == balance
 
   (play, entry) = match item {
-    some(bought) => (device.Play.buy(wallet, amount, bought), Entry.purchase(bought, id, amount))
-    none => (device.Play.spend(wallet, amount), Entry.spending(id, amount))
+    some(bought) => (Play.buy(wallet, amount, bought), Entry.purchase(bought, id, amount))
+    none => (Play.spend(wallet, amount), Entry.spending(id, amount))
   }
 
   if item is some(bought) and owned.has(bought) {

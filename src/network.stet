@@ -1,6 +1,6 @@
 // A simulated network that loses, repeats, delays and reorders packets. A seed repeats it exactly.
 import random
-import ./device { Packet }
+import ./packet { Packet }
 
 // At 100, a sync could never finish.
 pub type Percent = Int where 0 <= it <= 99

@@ -1,7 +1,8 @@
 // For proofs. A device stops offering its save once a peer has confirmed it, so a confirmation of
 // its current revision has to be true, however late it comes and whatever has crashed since.
-import ./device { Packet, Revision, is_later }
+import ./device { is_later }
 import ./history { Devices, disk_of }
+import ./packet { Packet, Revision }
 import ./save { Save, keeps_progress }
 import ./tally { DeviceName }
 

@@ -1,6 +1,6 @@
 // Reads a script: the game's fields and devices, and then what happens to them. README.md lists
 // the lines.
-import ./device { Play }
+import ./act { Act, Play }
 import ./game { Game, Kind, Plot }
 import ./inventory { Item }
 import ./network { Conditions, Percent }
@@ -10,17 +10,10 @@ import ./scores { Goal }
 import ./tally { Count, DeviceName }
 import ./wallet { Wallet }
 
-pub type Action =
-  | play(Play)
-  | save
-  | crash
-  | go_offline
-  | go_online
-  | show
-  | choose(story: Text, at: Int)
-  | import_save(source: DeviceName)
+// What follows `DEVICE:` on a line.
+pub type Action = act(Act) | go_offline | go_online | show | import_save(source: DeviceName)
 
-pub type Event = act(DeviceName, Action) | network(Conditions) | wait(rounds: Count) | sync
+pub type Event = on_device(DeviceName, Action) | network(Conditions) | wait(rounds: Count) | sync
 
 pub data Line { number: Int, event: Event }
 
@@ -140,41 +133,48 @@ fn Script.parse_advance(self, name: Str, words: [Str]) -> Play {
   :advance(name, plot.opening, step)
 }
 
-fn Script.parse_action(self, actor: Str, words: [Str]) -> Action {
+// It's tried last, so its mistake lists every action.
+fn Script.parse_play(self, words: [Str]) -> Play {
   match words {
     ["score", name, score] => {
       :best(goal) = @kind(name) else fail mistake("'{name}' isn't a best score")
-      :play(:score(scores.Field { name, goal }, parse_int(score, Int.min_value())))
+      :score(scores.Field { name, goal }, parse_int(score, Int.min_value()))
     }
-    ["collect", collection, name] => :play(:collect(@item(collection, name)))
+    ["collect", collection, name] => :collect(@item(collection, name))
     ["add", name, amount] => {
       if @kind(name) is not :total { fail mistake("'{name}' isn't a total") }
-      :play(:add(name, parse_int(amount, 0)))
+      :add(name, parse_int(amount, 0))
     }
-    ["advance", name, _, ..] => :play(@parse_advance(name, words[2..]))
-    ["earn", name, amount] => :play(:earn(@wallet(name).id, parse_int(amount, 1)))
-    ["spend", name, amount] => :play(:spend(@wallet(name), parse_int(amount, 1)))
+    ["advance", name, _, ..] => @parse_advance(name, words[2..])
+    ["earn", name, amount] => :earn(@wallet(name).id, parse_int(amount, 1))
+    ["spend", name, amount] => :spend(@wallet(name), parse_int(amount, 1))
     ["buy", name, price, collection, item] =>
-      :play(:buy(@wallet(name), parse_int(price, 1), @item(collection, item)))
+      :buy(@wallet(name), parse_int(price, 1), @item(collection, item))
+    else => fail mistake(
+      "expected score FIELD N, collect FIELD ITEM, add FIELD N, advance STORY NAME=VALUE..., "
+        + "earn WALLET N, spend WALLET N, buy WALLET N COLLECTION ITEM, "
+        + "choose STORY N, import DEVICE, save, crash, offline, online or show"
+    )
+  }
+}
+
+fn Script.parse_action(self, actor: Str, words: [Str]) -> Action {
+  match words {
     ["choose", name, number] => {
       _ = @plot(name)
-      :choose(name, parse_int(number, 1) - 1)
+      :act(:choose(name, parse_int(number, 1) - 1))
     }
     ["import", source] => {
       @check_device(source)
       if source == actor { fail mistake("'{actor}' can't import from itself") }
       :import_save(source)
     }
-    ["save"] => :save
-    ["crash"] => :crash
+    ["save"] => :act(:save)
+    ["crash"] => :act(:crash)
     ["offline"] => :go_offline
     ["online"] => :go_online
     ["show"] => :show
-    else => fail mistake(
-      "expected score FIELD N, collect FIELD ITEM, add FIELD N, advance STORY NAME=VALUE..., "
-        + "earn WALLET N, spend WALLET N, buy WALLET N COLLECTION ITEM, "
-        + "choose STORY N, import DEVICE, save, crash, offline, online or show"
-    )
+    else => :act(:play(@parse_play(words)))
   }
 }
 
@@ -224,7 +224,7 @@ fn Script.parse_line(edit self, words: [Str]) -> Event? {
           + "device NAME, network NAME=PERCENT..., wait N, sync or DEVICE: ACTION"
       )
       @check_device(name)
-      return :act(name, @parse_action(name, words[1..]))
+      return :on_device(name, @parse_action(name, words[1..]))
     }
   }
 

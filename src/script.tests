@@ -15,17 +15,19 @@ fn complaint(lines: Str) -> Text {
   "accepted"
 }
 
-fn on_phone(action: Action) -> List<Event> { [:act("phone", action)] }
+fn on_phone(action: Action) -> List<Event> { [:on_device("phone", action)] }
+
+fn played(play: Play) -> List<Event> { on_phone(:act(:play(play))) }
 
 test "each kind of line is read" {
   expect events("phone: score lap -3")
-    == on_phone(:play(:score(scores.Field { name: "lap", goal: :lowest }, -3)))
+    == played(:score(scores.Field { name: "lap", goal: :lowest }, -3))
   expect events("phone: collect badges no#1 # why")
-    == on_phone(:play(:collect(Item { collection: "badges", name: "no#1" })))
-  expect events("\tphone:  add minutes 0\r\n") == on_phone(:play(:add("minutes", 0)))
+    == played(:collect(Item { collection: "badges", name: "no#1" }))
+  expect events("\tphone:  add minutes 0\r\n") == played(:add("minutes", 0))
   expect events("phone: advance war reward=bow")
-    == on_phone(:play(:advance("war", Scene(["none", "stick"]), Map.of_pairs([(1, "bow")]))))
-  expect events("phone: choose war 2") == on_phone(:choose("war", 1))
+    == played(:advance("war", Scene(["none", "stick"]), Map.of_pairs([(1, "bow")])))
+  expect events("phone: choose war 2") == on_phone(:act(:choose("war", 1)))
   expect events("wait 3\n\nsync") == [:wait(3), :sync]
 }
 
@@ -147,7 +149,7 @@ test "each line is read and numbered, whichever endings the lines have" (
     number = at + 3
     match sample {
       :blank | :spaces | :comment => {}
-      :event => expected.push(Line { number, event: :act("phone", :play(:add("minutes", 5))) })
+      :event => expected.push(Line { number, event: played(:add("minutes", 5))[0] })
       :remarked => expected.push(Line { number, event: :sync })
       :mistaken => mistakes.push(number)
     }

@@ -1,6 +1,6 @@
 // Carries out a script's events, and returns what's to be printed.
 import random
-import ./device { Act }
+import ./act { Act }
 import ./game { Game }
 import ./improvise
 import ./report
@@ -38,15 +38,12 @@ fn Simulation.show(edit self, name: DeviceName, title: Str) -> Text {
   report.of(@game, device.saved, "{title}{note}")
 }
 
-fn Simulation.act(edit self, name: DeviceName, action: Action) -> Text? {
+fn Simulation.perform_on(edit self, name: DeviceName, action: Action) -> Text? {
   match action {
-    :play(play) => @world.act(name, :play(play))
-    :save => @world.act(name, :save)
-    :crash => @world.act(name, :crash)
+    :act(act) => @world.act(name, act)
     :go_offline => @world.offline.add(name)
     :go_online => @world.offline.swap_remove(name)
     :show => return @show(name, name)
-    :choose(story, at) => @world.act(name, :choose(story, at))
     :import_save(source) => @world.import_save(name, source)
   }
 
@@ -56,7 +53,7 @@ fn Simulation.act(edit self, name: DeviceName, action: Action) -> Text? {
 // Fails if the device refuses, which changes nothing.
 pub fn Simulation.perform(edit self, event: Event) -> Text? {
   match event {
-    :act(name, action) => return @act(name, action)
+    :on_device(name, action) => return @perform_on(name, action)
     :network(conditions) => @world.set_conditions(conditions)
     :wait(rounds) => @world.wait(rounds)
     :sync => @world.sync()

@@ -1,8 +1,10 @@
 // One player's devices, and the network between them.
-import ./device { Act, Device, Packet }
+import ./act { Act }
+import ./device { Device }
 import ./history { Devices, disk_of }
 import ./ledger { Entry, has_recorded_all, pending, recorded }
 import ./network { Conditions, Network }
+import ./packet { Packet }
 import ./receipts { is_truthful }
 import ./save { Save, Total }
 import ./tally { Count, DeviceName }
