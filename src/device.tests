@@ -88,7 +88,7 @@ test "a step that changes nothing is no rival, but it does begin a session" {
 test "a choice has to be one that was shown, since the last crash" {
   var phone = diverged()
   expect phone.choose("quest", 0) fails Refusal.not_asked
-  _ = phone.ask("quest")
+  phone.ask("quest")
   expect phone.choose("quest", each(-1, 2)) fails Refusal.no_such_branch
   phone.crash()
   expect phone.choose("quest", 0) fails Refusal.not_asked
@@ -98,7 +98,7 @@ test "a choice survives a crash, along with what was collected before it" {
   var phone = diverged()
   badge = Item { collection: "badges", name: "spelunker" }
   phone.play(:collect(badge))
-  _ = phone.ask("quest")
+  phone.ask("quest")
   phone.choose("quest", 1)
   phone.crash()
   expect listed_endings(phone.quest()) == "tower"
@@ -109,7 +109,7 @@ test "a choice keeps steps that were unsaved, and so weren't shown" {
   var phone = after("phone", [step("cave")])
   phone.play(step("lair"))
   phone.hear_from(after("console", [step("tower")]))
-  _ = phone.ask("quest")
+  phone.ask("quest")
   phone.choose("quest", 1)
   expect listed_endings(phone.quest()) == "lair tower"
 }
@@ -118,8 +118,9 @@ test "a choice in one story leaves another's branches, and its question" {
   var phone = after("phone", [step("cave"), step("ash", story: "romance")])
   phone.hear_from(after("console", [step("tower"), step("mira", story: "romance")]))
   romance = phone.saved.story("romance")
-  question = phone.ask("romance")
-  _ = phone.ask("quest")
+  phone.ask("romance")
+  question = copy phone.last_question("romance")
+  phone.ask("quest")
   phone.choose("quest", 1)
   expect listed_endings(phone.quest()) == "tower" and phone.saved.story("romance") == romance
   expect question is not none and phone.last_question("romance") == question
@@ -226,7 +227,7 @@ test "choosing a poorer branch keeps what was bought, saved or not" {
   phone.play(:buy(wages(), 40, sword))
   if each(false, true) { phone.save() }
   phone.hear_from(after("console", [step("10")]))
-  _ = phone.ask("quest")
+  phone.ask("quest")
   phone.choose("quest", 0)
   expect listed_endings(phone.quest()) == "10" and phone.saved.inventory.has(sword)
   expect phone.balance(wages()) == -30

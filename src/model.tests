@@ -242,7 +242,8 @@ fn Model.advance(edit self, who: Int, story: Text, field: Int, value: Text) {
 }
 
 fn Model.ask(edit self, who: Int, story: Text) {
-  question = @players[who].device.ask(story)
+  @players[who].device.ask(story)
+  question = @players[who].device.last_question(story)
   expect (question is not none) == (@endings(story, @players[who].heard).size > 1)
   live = @live(story, @players[who].heard)
   if question is some(asked) {
