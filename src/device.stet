@@ -8,11 +8,13 @@
 part device/play, device/funds, device/questions, device/sync
 
 import ./act { Act, Play, Refusal }
+import ./choosing { Question }
 import ./inventory { Item, Payment }
 import ./packet { Message, Packet, Revision }
-import ./rivals { Question }
+import ./rivals
 import ./save { Save, Total, keeps_progress }
 import ./scores
+import ./stepping
 import ./story { Branch, Stamp, Story }
 import ./tally { Count, DeviceName, Tally }
 import ./wallet { Wallet }
@@ -144,7 +146,7 @@ pub fn Device.act(edit self, act: Act) {
       :save => is_saved(self, old self)
       :crash => has_crashed(self, old self)
       :ask(name) => is_asked(self, old self, name)
-        and identical(@memory.questions.get(name), rivals.ask(@saved.story(name)))
+        and identical(@memory.questions.get(name), choosing.ask(@saved.story(name)))
       :choose(name, at) => (old @memory).questions.get(name) is some(asked)
         and is_answered(@saved.story(name), old self, name, asked, at)
         and keeps_unshown(@saved.story(name), old self, name, asked)

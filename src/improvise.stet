@@ -1,14 +1,14 @@
 // Makes up the next line of a script, as a restless player with unreliable devices would.
 import random
+import ./choosing
 import ./device { Device }
 import ./game { Game, Plot }
 import ./inventory { Item }
-import ./rivals
 import ./wallet { Wallet }
 import ./world { World }
 
 fn story_action(edit rng: random.Rng, device: Device, name: Text, plot: Plot) -> Text {
-  if rivals.ask(device.saved.story(name)) is none {
+  if choosing.ask(device.saved.story(name)) is none {
     // One number for all the fields makes it plain to see that they stay together.
     number = rng.below(1000)
     settings = List.filled_by(plot.fields.size, at => {

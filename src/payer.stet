@@ -29,7 +29,7 @@ spec fn Payer.least_in(self, branches: [Branch]) -> Int {
 
 // The least that the fields add up to in any branch that's behind no other.
 pub spec fn Payer.due(self, story: Story) -> Int {
-  leaders = story.branches.values().filter(branch => not rivals.is_overtaken(story, branch))
+  leaders = story.branches.values().filter(branch => not rivals.is_behind_any(branch, story))
   if leaders.size == 0 { @sum_in(@opening) } else { @least_in(leaders) }
 }
 
@@ -46,11 +46,11 @@ pub fn Payer.payout(self, story: Story) -> i128 {
 
   // All of it comes from one branch, and no choice between them could leave the player with less.
   claim story.branches.is_empty() or any _, branch in story.branches {
-    not rivals.is_overtaken(story, branch) and result == @sum_in(branch.scene())
+    not rivals.is_behind_any(branch, story) and result == @sum_in(branch.scene())
   }
 
   claim every _, branch in story.branches {
-    rivals.is_overtaken(story, branch) or result <= @sum_in(branch.scene())
+    rivals.is_behind_any(branch, story) or result <= @sum_in(branch.scene())
   }
 
   rivals.of(story).map(rival => @pay_at(rival.scene())).min() else @pay_at(@opening)

@@ -76,7 +76,7 @@ pub spec fn is_same(a: Save, b: Save) -> Bool {
     }
 }
 
-pub proof fn same_if_neither_is_behind(a: Save, b: Save) {
+pub proof fn same_if_neither_lacks_progress(a: Save, b: Save) {
   require keeps_progress(a, b) and keeps_progress(b, a) and stamps_agree(a, b)
   claim is_same(a, b)
 }

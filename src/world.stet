@@ -258,7 +258,7 @@ pub proof fn synced_devices_agree(world: World, a: DeviceName, b: DeviceName) {
   require world.is_synced() and world.is_online(a) and world.is_online(b)
   claim save.is_same(disk_of(world.devices, a), disk_of(world.devices, b))
 
-  save.same_if_neither_is_behind(disk_of(world.devices, a), disk_of(world.devices, b))
+  save.same_if_neither_lacks_progress(disk_of(world.devices, a), disk_of(world.devices, b))
 }
 
 // Once they have all synced, each device's total has every saved minute, exactly once.

@@ -72,7 +72,7 @@ spec fn is_played(after: Device, before: Device, play: Play) -> Bool {
 
   notes_step = every name: Text {
     if play is :advance(played, opening, step) and played == name {
-      rivals.is_advance(now.story(name), before.session(name), before.name, opening, step)
+      stepping.is_advance(now.story(name), before.session(name), before.name, opening, step)
     } else {
       identical(now.stories.get(name), was.stories.get(name))
     }
@@ -144,7 +144,7 @@ pub fn Device.play(edit self, play: Play) {
     :add(name, amount) => @add(:field(name), amount)
     :advance(name, opening, step) => {
       var playing = @current_story(name)
-      rivals.advance(edit playing, @name, opening, step) catch _ { fail Refusal.diverged }
+      stepping.advance(edit playing, @name, opening, step) catch _ { fail Refusal.diverged }
       @memory.unsaved.stories[name] = playing
     }
     :earn(id, amount) => @add(:earned(id), amount)

@@ -17,9 +17,9 @@ pub fn Device.ask(edit self, name: Text) {
   claim is_asked(self, old self, name)
 
   // It's the saved story's question, and the one that a choice will answer.
-  claim identical(@memory.questions.get(name), rivals.ask(@saved.story(name)))
+  claim identical(@memory.questions.get(name), choosing.ask(@saved.story(name)))
 
-  if rivals.ask(@saved.story(name)) is some(question) {
+  if choosing.ask(@saved.story(name)) is some(question) {
     @memory.questions[name] = question
   } else {
     @memory.questions.swap_remove(name)
@@ -90,7 +90,7 @@ pub fn Device.choose(edit self, name: Text, at: Int) {
   var chosen = @saved.story(name)
   prove keeps_unshown(chosen, old self, name, question)
   prove every stamp in question.shown { (old self).new_branch(name, stamp) is none }
-  rivals.choose(edit chosen, @name, question, at)
+  choosing.choose(edit chosen, @name, question, at)
   prove keeps_unshown(chosen, old self, name, question)
   @saved.edit_value(saved => { saved.stories[name] = chosen })
   @revision += 1
