@@ -1,9 +1,9 @@
 // What a player can do on a device, and why the device may refuse.
+import ./basics { Count }
 import ./inventory { Item }
 import ./save { Total }
 import ./scene { Scene, Step }
 import ./scores
-import ./tally { Count }
 import ./wallet { Wallet, WalletId }
 
 pub type Play =

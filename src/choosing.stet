@@ -1,8 +1,8 @@
 // The question that a diverged story puts to the player, and what the answer does to it.
+import ./basics { DeviceName }
 import ./rivals { compute_is_behind, is_behind, is_behind_any, is_covered, is_longest_like }
 import ./scene { Scene }
 import ./story { Branch, Stamp, Story, Visit, is_own_change }
-import ./tally { DeviceName }
 import ./visits { joined, remembers }
 
 // `branch` is, or is behind, one that ends in `scene` and is behind no other.

@@ -8,6 +8,7 @@
 part device/play, device/funds, device/questions, device/sync
 
 import ./act { Act, Play, Refusal }
+import ./basics { Count, DeviceName }
 import ./choosing { Question }
 import ./inventory { Item, Payment }
 import ./packet { Message, Packet, Revision }
@@ -16,7 +17,7 @@ import ./save { Save, Total, keeps_progress }
 import ./scores
 import ./stepping
 import ./story { Branch, Stamp, Story }
-import ./tally { Count, DeviceName, Tally }
+import ./tally { Tally }
 import ./wallet { Wallet }
 
 // All that a crash loses.

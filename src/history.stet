@@ -2,9 +2,9 @@
 //
 // The fact that the rest follows from is that no save knows more about a device than that device's
 // own disk does. So a sync never changes what a device has counted or written itself.
+import ./basics { DeviceName }
 import ./device { Device }
 import ./save { Save, is_up_to_date }
-import ./tally { DeviceName }
 
 pub type Devices = Map<DeviceName, Device>
 

@@ -1,6 +1,6 @@
 // The items of every collection, and what was paid for those that were bought. An item that was
 // bought on several devices keeps just one payment, so it's charged once.
-import ./tally { Count }
+import ./basics { Count }
 import ./wallet { WalletId }
 
 pub data Item { collection: Text, name: Text }

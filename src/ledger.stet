@@ -1,8 +1,8 @@
 // For proofs. Works out what a total should be from what the players did, without looking at a
 // save.
 import ./act { Act }
+import ./basics { DeviceName }
 import ./save { Total }
-import ./tally { DeviceName }
 
 // An act that wasn't refused. A ledger lists them all, oldest first.
 pub data Entry { device: DeviceName, act: Act }

@@ -2,16 +2,16 @@
 import cli
 import io
 import system
+import ./basics { Count }
 import ./script { Event, Script }
 import ./simulation { Choice, Simulation }
-import ./tally
 
 // Plays a script on simulated devices, syncs them, and prints the merged save. Where a story has
 // diverged, asks which branch to keep.
 data Options {
   script: cli.File,
-  seed: Int = 1,            // decides what the network does, and the random lines
-  random: tally.Count = 0,  // go on for N random lines after the script
+  seed: Int = 1,      // decides what the network does, and the random lines
+  random: Count = 0,  // go on for N random lines after the script
 }
 
 Options is cli.Cli {

@@ -1,6 +1,6 @@
 // What devices send each other to sync.
+import ./basics { Count, DeviceName }
 import ./save { Save }
-import ./tally { Count, DeviceName }
 
 // Counts the changes to one device's disk.
 pub type Revision = Count

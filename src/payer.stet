@@ -1,9 +1,9 @@
 // What a story pays a wallet. It's read from the story's ending, and never added to a total, so a
 // quest that's finished on two devices pays once, and a rejected branch pays nothing.
+import ./basics { Count }
 import ./rivals
 import ./scene { Scene }
 import ./story { Branch, Story }
-import ./tally { Count }
 
 // The fields of one story that pay one wallet, by position.
 pub data Payer { story: Text, opening: Scene, fields: List<Int> }

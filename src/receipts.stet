@@ -1,10 +1,10 @@
 // For proofs. A device stops offering its save once a peer has confirmed it, so a confirmation of
 // its current revision has to be true, however late it comes and whatever has crashed since.
+import ./basics { DeviceName }
 import ./device { is_later }
 import ./history { Devices, disk_of }
 import ./packet { Packet, Revision }
 import ./save { Save, keeps_progress }
-import ./tally { DeviceName }
 
 // `owner` has reached `revision`, and unless it has gone beyond it, `held` has all that it saved.
 pub spec fn covers(held: Save, devices: Devices, owner: DeviceName, revision: Revision) -> Bool {

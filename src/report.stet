@@ -13,7 +13,7 @@ fn scene_text(plot: Plot, scene: Scene) -> Text {
 }
 
 // One line for each branch, with the number that chooses it.
-pub fn choices(plot: Plot, branches: [Branch]) -> Text {
+fn choices(plot: Plot, branches: [Branch]) -> Text {
   List
     .filled_by(branches.size, at => {
       branch = branches[at]

@@ -1,6 +1,6 @@
+import ./basics { Count }
 import ./device { Device }
 import ./inventory { Item }
-import ./tally
 
 fn war() -> Plot {
   Plot { fields: Set.of(["ally", "reward"]), opening: Scene(["none", "stick"]) }
@@ -15,7 +15,7 @@ fn sample() -> Game {
   ])
 }
 
-fn played(name: Str, lap: Int, badge: Str, minutes: tally.Count, ally: Str) -> Save {
+fn played(name: Str, lap: Int, badge: Str, minutes: Count, ally: Str) -> Save {
   var device = Device(name)
   device.play(:score(scores.Field { name: "lap", goal: :lowest }, lap))
   device.play(:collect(Item { collection: "badges", name: badge }))

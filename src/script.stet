@@ -1,13 +1,13 @@
 // Reads a script: the game's fields and devices, and then what happens to them. README.md lists
 // the lines.
 import ./act { Act, Play }
+import ./basics { Count, DeviceName }
 import ./game { Game, Kind, Plot }
 import ./inventory { Item }
 import ./network { Conditions, Percent }
 import ./payer
 import ./scene { Scene, Step, Value }
 import ./scores { Goal }
-import ./tally { Count, DeviceName }
 import ./wallet { Wallet }
 
 // What follows `DEVICE:` on a line.

@@ -1,12 +1,12 @@
 // Carries out a script's events, and returns what's to be printed.
 import random
 import ./act { Act }
+import ./basics { DeviceName }
 import ./game { Game }
 import ./improvise
 import ./report
 import ./rivals
 import ./script { Action, Event, Script }
-import ./tally { DeviceName }
 import ./world { World }
 
 pub type Simulation { game: Game, world: World, whims: random.Rng }

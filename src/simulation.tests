@@ -1,5 +1,5 @@
+import ./basics { Count }
 import ./network { Conditions }
-import ./tally
 
 const declarations = """
   total minutes
@@ -20,7 +20,7 @@ fn closing_text(take simulation: Simulation) -> Text {
   simulation.merge_all()
 }
 
-fn Simulation.check_wait(edit self, rounds: tally.Count, same_as_rounds: Int) {
+fn Simulation.check_wait(edit self, rounds: Count, same_as_rounds: Int) {
   var plain = copy self
   for _ in 0..same_as_rounds { plain.world.run_round() }
   _ = @perform(:wait(rounds))

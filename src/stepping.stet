@@ -1,8 +1,8 @@
 // How a player takes one step in a story.
+import ./basics { DeviceName }
 import ./rivals { has_diverged, is_behind, is_behind_any }
 import ./scene { Scene, Step, is_step }
 import ./story { Branch, Story, Visit, is_own_change }
-import ./tally { DeviceName }
 import ./visits { joined, remembers }
 
 // `branch` is all of `path`, and then the scene that `step` leads to.

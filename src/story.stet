@@ -1,7 +1,8 @@
 // A linked story state. Its fields only make sense together, so a merge never looks inside a
 // branch: it keeps each one whole, until a player who has seen it plays on or chooses another.
+import ./basics { DeviceName }
 import ./scene { Scene }
-import ./tally { DeviceName, Tally }
+import ./tally { Tally }
 
 // Every scene that a player went through, from the opening on. It's shared, since branches are
 // copied at every step and every sync.

@@ -1,8 +1,6 @@
 // A count that several devices add to. Each device adds only to its own share, so the larger of two
 // copies of a share is the later one, and merging the same copy twice counts nothing twice.
-
-pub type DeviceName = Text
-pub type Count = Int where it >= 0
+import ./basics { Count, DeviceName }
 
 pub type Tally { pub readonly shares: Map<DeviceName, Count> = Map() }
 

@@ -1,11 +1,11 @@
 // A wallet of coins. A save never holds a balance, which couldn't be merged. It holds what each
 // device has earned and spent, and what was paid for items. The balance is worked out from those,
 // and from the stories that pay it.
+import ./basics { Count }
 import ./inventory
 import ./payer { Payer }
 import ./save { Save }
 import ./scene { Scene }
-import ./tally { Count }
 
 // A wallet's place among the game's fields.
 pub type WalletId = Int

@@ -1,5 +1,6 @@
 // One player's devices, and the network between them.
 import ./act { Act }
+import ./basics { Count, DeviceName }
 import ./device { Device }
 import ./history { Devices, disk_of }
 import ./ledger { Entry, has_recorded_all, pending, recorded }
@@ -7,7 +8,7 @@ import ./network { Conditions, Network }
 import ./packet { Packet }
 import ./receipts { is_truthful }
 import ./save { Save, Total }
-import ./tally { Count, DeviceName }
+import ./tally
 
 // Other modules can't replace a device or make up a packet, so the rules here cover every run.
 pub type World {

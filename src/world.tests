@@ -1,4 +1,4 @@
-fn World.play_for(edit self, name: Str, minutes: tally.Count) {
+fn World.play_for(edit self, name: Str, minutes: Count) {
   @act(name, :play(:add("minutes", minutes)))
   @act(name, :save)
 }

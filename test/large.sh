@@ -17,8 +17,8 @@ awk 'BEGIN {
   for (i = 10; i < 60; i++) print "device d" i
   print "network loss=80"
   for (i = 10; i < 60; i++) print "d" i ": add minutes 2\nd" i ": advance quest ally=" i
-}' > wide
-echo 50 | "$PROGRAM" wide > out
+}' > many_devices
+echo 50 | "$PROGRAM" many_devices > out
 test "$(grep -c 'played on' out)" -eq 50
 test "$(grep -c '^  minutes  100 (' out)" -eq 2
 test "$(tail -n 1 out)" = '  quest    ally=59'
