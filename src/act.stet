@@ -1,10 +1,10 @@
 // What a player can do on a device, and why the device may refuse.
 import ./basics { Count }
-import ./inventory { Item }
+import ./inventory { Item, WalletId }
 import ./save { Total }
 import ./scene { Scene, Step }
 import ./scores
-import ./wallet { Wallet, WalletId }
+import ./wallet { Wallet }
 
 pub type Play =
   | score(scores.Field, Int)

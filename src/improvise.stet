@@ -4,7 +4,6 @@ import ./choosing
 import ./device { Device }
 import ./game { Game, Plot }
 import ./inventory { Item }
-import ./wallet { Wallet }
 import ./world { World }
 
 fn story_action(edit rng: random.Rng, device: Device, name: Text, plot: Plot) -> Text {
@@ -12,7 +11,7 @@ fn story_action(edit rng: random.Rng, device: Device, name: Text, plot: Plot) ->
     // One number for all the fields makes it plain to see that they stay together.
     number = rng.below(1000)
     settings = List.filled_by(plot.fields.size, at => {
-      value = if plot.paying.has(at) { "{number}" } else { "{device.name}-{number}" }
+      value = if plot.pays.has(at) { "{number}" } else { "{device.name}-{number}" }
       "{plot.fields.key_at(at)}={value}"
     })
 
@@ -26,18 +25,13 @@ fn story_action(edit rng: random.Rng, device: Device, name: Text, plot: Plot) ->
 
 // There are few enough items that two devices often buy the same one. Half can be collected too.
 fn item_to_buy(edit rng: random.Rng, game: Game, device: Device) -> Item? {
-  collection = try rng.choice(game.keys().filter(name => game[name] is :collection))
+  collection = try rng.choice(game.fields.keys().filter(name => game.fields[name] is :collection))
   item = Item { collection, name: "item-{rng.below(60)}" }
   if device.owns(item) { none } else { item }
 }
 
-fn wallet_action(
-  edit rng: random.Rng,
-  game: Game,
-  device: Device,
-  name: Text,
-  wallet: Wallet,
-) -> Text {
+fn wallet_action(edit rng: random.Rng, game: Game, device: Device, name: Text) -> Text {
+  wallet = game.wallets[name]
   amount = 1 + rng.below(100)
   if amount > device.balance(wallet) or rng.below(3) == 0 { return "earn {name} {amount}" }
   if rng.below(2) == 0 and item_to_buy(edit rng, game, device) is some(item) {
@@ -48,13 +42,13 @@ fn wallet_action(
 }
 
 fn play_action(edit rng: random.Rng, game: Game, device: Device) -> Text {
-  name = rng.choice(game.keys()) else return "save"
-  match game[name] {
+  name = rng.choice(game.fields.keys()) else return "save"
+  match game.fields[name] {
     :best(_) => "score {name} {rng.below(1000)}"
     :collection => "collect {name} item-{rng.below(30)}"
     :total => "add {name} {1 + rng.below(60)}"
     :story(plot) => story_action(edit rng, device, name, plot)
-    :wallet(wallet) => wallet_action(edit rng, game, device, name, wallet)
+    :wallet(_) => wallet_action(edit rng, game, device, name)
   }
 }
 

@@ -1,7 +1,10 @@
 // The items of every collection, and what was paid for those that were bought. An item that was
 // bought on several devices keeps just one payment, so it's charged once.
 import ./basics { Count }
-import ./wallet { WalletId }
+
+// Wallets are numbered in the order that they were declared. That order matters: an item that was
+// bought from several wallets is charged to the one with the lowest number.
+pub type WalletId = Int
 
 pub data Item { collection: Text, name: Text }
 

@@ -3,13 +3,13 @@
 import random
 import ./act { Play, Refusal }
 import ./device { Device }
-import ./inventory { Item }
+import ./inventory { Item, WalletId }
 import ./packet { Packet }
 import ./rivals
 import ./scene { Scene, Value }
 import ./scores
 import ./story { Branch }
-import ./wallet { Wallet, WalletId }
+import ./wallet { Wallet }
 
 type Route = List<List<Text>>
 

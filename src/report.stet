@@ -35,7 +35,7 @@ fn wallet_text(save: Save, wallet: Wallet) -> Text {
   "{earned - spent} (earned {earned}, spent {spent})"
 }
 
-fn field_text(save: Save, name: Text, kind: Kind) -> Text {
+fn field_text(game: Game, save: Save, name: Text, kind: Kind) -> Text {
   match kind {
     :best(goal) => save.scores.get(scores.Field { name, goal }).map(best => "{best}") else "-"
     :collection => {
@@ -49,12 +49,14 @@ fn field_text(save: Save, name: Text, kind: Kind) -> Text {
       [only] => scene_text(plot, only.scene())
       several => "has diverged:\n{choices(plot, several)}"
     }
-    :wallet(wallet) => wallet_text(save, wallet)
+    :wallet(_) => wallet_text(save, game.wallets[name])
   }
 }
 
 pub fn of(game: Game, save: Save, title: Str) -> Text {
-  width = game.map((name, _) => name.char_count()).max() else 0
-  lines = game.map((name, kind) => "\n  {name.pad_end(width)}  {field_text(save, name, kind)}")
+  width = game.fields.map((name, _) => name.char_count()).max() else 0
+  lines = game.fields.map(
+    (name, kind) => "\n  {name.pad_end(width)}  {field_text(game, save, name, kind)}"
+  )
   "{title}:{lines.join("")}"
 }

@@ -2,17 +2,15 @@ import ./basics { Count }
 import ./device { Device }
 import ./inventory { Item }
 
-fn war() -> Plot {
-  Plot { fields: Set.of(["ally", "reward"]), opening: Scene(["none", "stick"]) }
-}
+fn war() -> Plot { Plot(Map.of_pairs([("ally", "none"), ("reward", "stick")])) }
 
 fn sample() -> Game {
-  Map.of_pairs([
+  Game(Map.of_pairs([
     ("lap", Kind.best(:lowest)),
     ("badges", Kind.collection),
     ("minutes", Kind.total),
     ("war", Kind.story(war())),
-  ])
+  ]))
 }
 
 fn played(name: Str, lap: Int, badge: Str, minutes: Count, ally: Str) -> Save {

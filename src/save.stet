@@ -1,10 +1,9 @@
 // A saved game, and how two copies of it are merged, field by field.
 import ./basics { Count, DeviceName }
-import ./inventory { Inventory, Item }
+import ./inventory { Inventory, Item, WalletId }
 import ./scores { Scores }
 import ./story { Stamp, Story }
 import ./tally { Tally }
-import ./wallet { WalletId }
 
 // What devices count up, each in its own share: a `total` field, or one side of a wallet.
 pub type Total = field(Text) | earned(WalletId) | spent(WalletId)

@@ -1,12 +1,14 @@
 // Reads a script: the game's fields and devices, and then what happens to them. README.md lists
 // the lines.
+part script/declarations
+
 import ./act { Act, Play }
 import ./basics { Count, DeviceName }
-import ./game { Game, Kind, Plot }
+import ./game { Fields, Game, Kind, Plot }
 import ./inventory { Item }
 import ./network { Conditions, Percent }
 import ./payer
-import ./scene { Scene, Step, Value }
+import ./scene { Step, Value }
 import ./scores { Goal }
 import ./wallet { Wallet }
 
@@ -18,8 +20,8 @@ pub type Event = on_device(DeviceName, Action) | network(Conditions) | wait(roun
 pub data Line { number: Int, event: Event }
 
 pub type Script {
-  pub readonly game: Game = Map(),
-  pub readonly devices: List<DeviceName> = [],
+  pub readonly game: Game,
+  pub readonly devices: List<DeviceName>,
   pub readonly lines: List<Line> = [],
   conditions: Conditions = Conditions {},  // As the latest `network` line left them.
 }
@@ -30,6 +32,8 @@ pub data Invalid { line: Int?, message: Text }
 data Mistake { message: Text }
 
 fn mistake(message: Str) -> Mistake { Mistake { message } }
+
+fn Mistake.on_line(self, number: Int) -> Invalid { Invalid { line: number, message: @message } }
 
 fn parse_int(word: Str, least: Int) -> Int {
   if word.to_int() is some(number) and number >= least { return number }
@@ -50,45 +54,17 @@ fn parse_settings(words: [Str]) -> Map<Text, Value> {
   settings
 }
 
-fn Script.check_not_begun(self, declared: Str) {
-  if not @lines.is_empty() {
-    fail mistake("{declared} have to be declared before anything happens")
-  }
+fn kind_of(fields: Fields, name: Str) -> edit Kind fails Mistake {
+  fields.get(name) else fail mistake("no field is called '{name}'")
 }
 
-fn Script.declare(edit self, name: Str, kind: Kind) {
-  @check_not_begun("fields")
-  if @game.has(name) { fail mistake("the field '{name}' is already declared") }
-  @game[name] = kind
-}
-
-fn Script.add_device(edit self, name: Str) {
-  @check_not_begun("devices")
-  if @devices.has(name) { fail mistake("the device '{name}' is already declared") }
-  @devices.push(name)
-}
-
-fn Script.check_device(self, name: Str) {
-  if not @devices.has(name) { fail mistake("no device is called '{name}'") }
-}
-
-fn Script.kind(self, name: Str) -> read Kind {
-  @game.get(name) else fail mistake("no field is called '{name}'")
-}
-
-fn Script.plot(self, name: Str) -> read Plot {
-  :story(plot) = @kind(name) else fail mistake("'{name}' isn't a story")
+fn plot_of(fields: Fields, name: Str) -> edit Plot fails Mistake {
+  :story(plot) = edit kind_of(edit fields, name) else fail mistake("'{name}' isn't a story")
   plot
 }
 
-fn Script.item(self, collection: Str, name: Str) -> Item {
-  if @kind(collection) is not :collection { fail mistake("'{collection}' isn't a collection") }
-  Item { collection, name }
-}
-
-fn Script.wallet(self, name: Str) -> Wallet {
-  :wallet(wallet) = @kind(name) else fail mistake("'{name}' isn't a wallet")
-  wallet
+fn check_wallet(fields: Fields, name: Str) {
+  if kind_of(fields, name) is not :wallet(_) { fail mistake("'{name}' isn't a wallet") }
 }
 
 fn position_in(plot: Plot, story: Str, field: Str) -> Int {
@@ -104,29 +80,29 @@ fn check_coins(field: Str, value: Str) {
   }
 }
 
-fn Script.declare_pays(edit self, story: Str, field: Str, wallet_name: Str) {
-  @check_not_begun("paying fields")
-  var plot = copy @plot(story)
-  at = position_in(plot, story, field)
-  var wallet = @wallet(wallet_name)
-  if plot.paying.has(at) {
-    fail mistake("the field '{field}' of '{story}' already pays a wallet")
+fn Script.check_device(self, name: Str) {
+  if not @devices.has(name) { fail mistake("no device is called '{name}'") }
+}
+
+fn Script.item(self, collection: Str, name: Str) -> Item {
+  if kind_of(@game.fields, collection) is not :collection {
+    fail mistake("'{collection}' isn't a collection")
   }
 
-  check_coins(field, plot.opening.values()[at])
+  Item { collection, name }
+}
 
-  plot.paying.add(at)
-  wallet.add_paying_field(story, plot.opening, at)
-  @game[story] = :story(plot)
-  @game[wallet_name] = :wallet(wallet)
+fn Script.wallet(self, name: Str) -> read Wallet {
+  check_wallet(@game.fields, name)
+  @game.wallets[name]
 }
 
 fn Script.parse_advance(self, name: Str, words: [Str]) -> Play {
-  plot = @plot(name)
+  plot = plot_of(@game.fields, name)
   var step: Step = Map()
   for field, value in parse_settings(words) {
     at = position_in(plot, name, field)
-    if plot.paying.has(at) { check_coins(field, value) }
+    if plot.pays.has(at) { check_coins(field, value) }
     step[at] = value
   }
 
@@ -137,12 +113,12 @@ fn Script.parse_advance(self, name: Str, words: [Str]) -> Play {
 fn Script.parse_play(self, words: [Str]) -> Play {
   match words {
     ["score", name, score] => {
-      :best(goal) = @kind(name) else fail mistake("'{name}' isn't a best score")
+      :best(goal) = kind_of(@game.fields, name) else fail mistake("'{name}' isn't a best score")
       :score(scores.Field { name, goal }, parse_int(score, Int.min_value()))
     }
     ["collect", collection, name] => :collect(@item(collection, name))
     ["add", name, amount] => {
-      if @kind(name) is not :total { fail mistake("'{name}' isn't a total") }
+      if kind_of(@game.fields, name) is not :total { fail mistake("'{name}' isn't a total") }
       :add(name, parse_int(amount, 0))
     }
     ["advance", name, _, ..] => @parse_advance(name, words[2..])
@@ -161,7 +137,7 @@ fn Script.parse_play(self, words: [Str]) -> Play {
 fn Script.parse_action(self, actor: Str, words: [Str]) -> Action {
   match words {
     ["choose", name, number] => {
-      _ = @plot(name)
+      _ = plot_of(@game.fields, name)
       :act(:choose(name, parse_int(number, 1) - 1))
     }
     ["import", source] => {
@@ -191,32 +167,20 @@ fn Script.change_conditions(edit self, words: [Str]) {
   }
 }
 
-// Returns none for a declaration.
-fn Script.parse_line(edit self, words: [Str]) -> Event? {
+// Returns none for a line with no words.
+fn Script.parse_event(edit self, words: [Str]) -> Event? {
+  if parse_declaration(words) is some(late) {
+    fail mistake("{plural_of(late)} have to be declared before anything happens")
+  }
+
   match words {
-    [] => {}
-    ["best", name, word] => {
-      goal =
-        Goal.from_name(word) else fail mistake("expected highest or lowest, but found '{word}'")
-      @declare(name, :best(goal))
-    }
-    ["collection", name] => @declare(name, :collection)
-    ["total", name] => @declare(name, :total)
-    ["story", name, _, ..] => {
-      settings = parse_settings(words[2..])
-      plot = Plot { fields: Set.of(settings.keys()), opening: Scene(settings.values()) }
-      @declare(name, :story(plot))
-    }
-    ["wallet", name, opening] =>
-      @declare(name, :wallet(Wallet { id: @game.size, opening: parse_int(opening, 0) }))
-    ["pays", story, field, wallet] => @declare_pays(story, field, wallet)
-    ["device", name] => @add_device(name)
+    [] => none
     ["network", _, ..] => {
       @change_conditions(words[1..])
-      return :network(@conditions)
+      :network(@conditions)
     }
-    ["wait", rounds] => return :wait(parse_int(rounds, 0))
-    ["sync"] => return :sync
+    ["wait", rounds] => :wait(parse_int(rounds, 0))
+    ["sync"] => :sync
     [first, ..] => {
       name = first.strip_suffix(":") else fail mistake(
         "expected best NAME highest|lowest, collection NAME, total NAME, story NAME NAME=VALUE..., "
@@ -224,11 +188,9 @@ fn Script.parse_line(edit self, words: [Str]) -> Event? {
           + "device NAME, network NAME=PERCENT..., wait N, sync or DEVICE: ACTION"
       )
       @check_device(name)
-      return :on_device(name, @parse_action(name, words[1..]))
+      :on_device(name, @parse_action(name, words[1..]))
     }
   }
-
-  none
 }
 
 // Leaves out any comment. The words end up on a terminal, so they can't hold control characters.
@@ -245,20 +207,18 @@ fn words_of(line: Str) -> List<Str> {
 
 // Reads a line that the program made up itself.
 pub fn Script.event_of(edit self, line: Str) -> Event {
-  event = @parse_line(words_of(line)) catch e { panic("{line}: {e.message}") }
+  event = @parse_event(words_of(line)) catch e { panic("{line}: {e.message}") }
   event else panic("it isn't an event")
 }
 
 pub fn parse(text: Str) -> Script {
-  var script = Script {}
-
   // `lines` doesn't end one at a lone carriage return.
   with_line_feeds = text.trim_prefix("\u{feff}").replace("\r\n", "\n").replace("\r", "\n")
-  for at, line in with_line_feeds.lines() {
-    parsed = script.parse_line(words_of(line)) catch e {
-      fail Invalid { line: at + 1, message: e.message }
-    }
-
+  lines = with_line_feeds.lines()
+  (declared, first_event) = read_declarations(lines)
+  var script = Script { game: Game(declared.fields), devices: declared.devices }
+  for at in first_event..lines.size {
+    parsed = script.parse_event(words_of(lines[at])) catch e { fail e.on_line(at + 1) }
     if parsed is some(event) { script.lines.push(Line { number: at + 1, event }) }
   }
 

@@ -1,3 +1,5 @@
+import ./scene { Scene }
+
 const declarations = """
   best lap lowest  # in seconds
   collection badges

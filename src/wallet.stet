@@ -2,13 +2,10 @@
 // device has earned and spent, and what was paid for items. The balance is worked out from those,
 // and from the stories that pay it.
 import ./basics { Count }
-import ./inventory
+import ./inventory { WalletId }
 import ./payer { Payer }
 import ./save { Save }
 import ./scene { Scene }
-
-// A wallet's place among the game's fields.
-pub type WalletId = Int
 
 pub data Wallet {
   id: WalletId,
