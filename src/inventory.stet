@@ -111,7 +111,7 @@ pub spec fn charges(inventory: Inventory, wallet: WalletId) -> Int {
 }
 
 // The prices of all the items that are charged to `wallet`.
-pub fn Inventory.charged(self, wallet: WalletId) -> i128 {
+fn Inventory.charged(self, wallet: WalletId) -> i128 {
   claim result == charges(self, wallet)
 
   var sum: i128 = 0

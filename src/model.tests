@@ -178,9 +178,9 @@ fn Model.check(self, player: Player) {
   saved = player.device.saved
   expect saved.inventory.items == @items(player.heard)
   for id in 0..paying.size {
-    wallet = declared_wallet(id)
-    expect wallet.earned(saved) == @earned(id, player.heard, Map())
-    expect wallet.spent(saved) == @spent(id, player.heard)
+    statement = declared_wallet(id).statement(saved)
+    expect statement.earned == @earned(id, player.heard, Map())
+    expect statement.spent == @spent(id, player.heard)
   }
 
   for name in fields {

@@ -30,9 +30,8 @@ fn total_text(save: Save, name: Text) -> Text {
 }
 
 fn wallet_text(save: Save, wallet: Wallet) -> Text {
-  earned = wallet.earned(save)
-  spent = wallet.spent(save)
-  "{earned - spent} (earned {earned}, spent {spent})"
+  statement = wallet.statement(save)
+  "{statement.balance()} (earned {statement.earned}, spent {statement.spent})"
 }
 
 fn field_text(game: Game, save: Save, name: Text, kind: Kind) -> Text {

@@ -26,6 +26,39 @@ pub fn Save.sum(self, total: Total) -> i128 {
 
 pub fn Save.story(self, name: Text) -> Story { @stories.get(name) else Story() }
 
+// What `sum` would be after a merge with one device's unsaved play.
+pub fn Save.sum_with(self, unsaved: Save, total: Total) -> i128 {
+  claim every author: DeviceName {
+    if unsaved.counts_only(author, total) {
+      result == @sum(total) + max(unsaved.share(total, author) - @share(total, author), 0)
+    }
+  }
+
+  var sum = @sum(total)
+  played = unsaved.totals.get(total) else return sum
+  for device, share in played.shares {
+    invariant every author: DeviceName {
+      added = max(played.share(author) - @share(total, author), 0)
+      if unsaved.counts_only(author, total) {
+        sum == @sum(total) + if _rest.has(author) { 0 } else { added }
+      }
+    }
+
+    sum += max(share - @share(total, device), 0)
+  }
+
+  sum
+}
+
+pub spec fn Save.counts_only(self, author: DeviceName, total: Total) -> Bool {
+  every other: DeviceName { other == author or @share(total, other) == 0 }
+}
+
+// A session stays on the branch that it began on, whatever has reached the disk since.
+pub fn Save.story_with(self, unsaved: Save, name: Text) -> Story {
+  unsaved.stories.get(name) else @story(name)
+}
+
 pub spec fn Save.payment(self, item: Item) -> inventory.Payment? { @inventory.payments.get(item) }
 
 // No best score is worse in `later`, no item is missing, no payment has given way but to a

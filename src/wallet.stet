@@ -24,16 +24,23 @@ pub fn Wallet.add_paying_field(edit self, story: Text, opening: Scene, field: In
   })
 }
 
-pub fn Wallet.earned(self, save: Save) -> i128 {
-  claim result
-    == @opening + save.sum(:earned(@id)) + @payers.sum(payer => payer.due(save.story(payer.story)))
+pub data Statement { earned: i128, spent: i128 }
 
-  payouts = @payers.sum(payer => payer.payout(save.story(payer.story)))
-  @opening + save.sum(:earned(@id)) + payouts
-}
+pub fn Statement.balance(self) -> i128 { @earned - @spent }
 
-pub fn Wallet.spent(self, save: Save) -> i128 {
-  claim result == save.sum(:spent(@id)) + inventory.charges(save.inventory, @id)
+// Counts a save, and any play that a device has yet to merge into it.
+pub fn Wallet.statement(self, saved: Save, unsaved: Save = Save {}) -> Statement {
+  // What a device's unsaved play adds is claimed by `Device.balance`.
+  claim if identical(unsaved, Save {}) {
+    due = @payers.sum(payer => payer.due(saved.story(payer.story)))
+    result.earned == @opening + saved.sum(:earned(@id)) + due
+      and result.spent == saved.sum(:spent(@id)) + inventory.charges(saved.inventory, @id)
+  }
 
-  save.sum(:spent(@id)) + save.inventory.charged(@id)
+  payouts = @payers.sum(payer => payer.payout(saved.story_with(unsaved, payer.story)))
+  prices = saved.inventory.charged_with(unsaved.inventory, @id)
+  Statement {
+    earned: @opening + saved.sum_with(unsaved, :earned(@id)) + payouts,
+    spent: saved.sum_with(unsaved, :spent(@id)) + prices,
+  }
 }

@@ -14,17 +14,9 @@ spec fn Device.funds(self, wallet: Wallet) -> Int {
     - inventory.charges_with(@saved.inventory, @memory.unsaved.inventory, wallet.id)
 }
 
-// What the other devices are known to have added to a total, and all that this one has.
-fn Device.known_sum(self, total: Total) -> i128 {
-  @saved.sum(total) - @saved.share(total, @name) + @own_share(total)
-}
-
 // Counts the save, with whatever has synced in, and the unsaved play.
 pub fn Device.balance(self, wallet: Wallet) -> i128 {
   claim result == @funds(wallet)
 
-  payouts = wallet.payers.sum(payer => payer.payout(@current_story(payer.story)))
-  earned = wallet.opening + @known_sum(:earned(wallet.id)) + payouts
-  prices = @saved.inventory.charged_with(@memory.unsaved.inventory, wallet.id)
-  earned - @known_sum(:spent(wallet.id)) - prices
+  wallet.statement(@saved, @memory.unsaved).balance()
 }

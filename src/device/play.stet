@@ -17,13 +17,6 @@ spec fn Device.session(self, name: Text) -> Story {
   @memory.unsaved.stories.get(name) else @saved.story(name)
 }
 
-// A session stays on the branch that it began on, whatever has reached the disk since.
-fn Device.current_story(self, name: Text) -> Story {
-  claim identical(result, @session(name))
-
-  @memory.unsaved.stories.get(name) else @saved.story(name)
-}
-
 // Each story that's being played knows of all the writes that this device has saved.
 pub spec fn Device.sessions_know_own_writes(self) -> Bool {
   every name: Text {
@@ -143,7 +136,7 @@ pub fn Device.play(edit self, play: Play) {
     :collect(item) => @memory.unsaved.inventory.collect(item)
     :add(name, amount) => @add(:field(name), amount)
     :advance(name, opening, step) => {
-      var playing = @current_story(name)
+      var playing = @saved.story_with(@memory.unsaved, name)
       stepping.advance(edit playing, @name, opening, step) catch _ { fail Refusal.diverged }
       @memory.unsaved.stories[name] = playing
     }
