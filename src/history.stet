@@ -1,7 +1,7 @@
 // For proofs about all devices together. A history lists every save that has ever been on a disk.
 //
 // The fact that the rest follows from is that no save knows more about a device than that device's
-// own disk does. So a sync never changes what a device has counted or written itself.
+// own disk does. So no sync or import changes what a device has counted or written itself.
 import ./basics { DeviceName }
 import ./device { Device }
 import ./save { Save, is_up_to_date }
@@ -24,7 +24,12 @@ pub spec fn is_sound(history: [Save], devices: Devices) -> Bool {
 }
 
 // Only `name`'s disk has changed, by its own doing or by a merge with a save from the history.
-pub spec fn is_step(history: [Save], after: Devices, before: Devices, name: DeviceName) -> Bool {
+pub spec fn is_disk_change(
+  history: [Save],
+  after: Devices,
+  before: Devices,
+  name: DeviceName,
+) -> Bool {
   now = disk_of(after, name)
   was = disk_of(before, name)
   (every other: DeviceName {
@@ -36,7 +41,7 @@ pub spec fn is_step(history: [Save], after: Devices, before: Devices, name: Devi
 }
 
 pub proof fn stays_sound(history: [Save], after: Devices, before: Devices, name: DeviceName) {
-  require is_sound(history, before) and is_step(history, after, before, name)
+  require is_sound(history, before) and is_disk_change(history, after, before, name)
   claim is_sound(history + [disk_of(after, name)], after)
 }
 
@@ -65,7 +70,7 @@ pub proof fn stamps_stay_unique(
   before: Devices,
   name: DeviceName,
 ) {
-  require is_sound(history, before) and is_step(history, after, before, name)
+  require is_sound(history, before) and is_disk_change(history, after, before, name)
   require has_unique_stamps(history)
   claim has_unique_stamps(history + [disk_of(after, name)])
 

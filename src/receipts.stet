@@ -60,9 +60,23 @@ proof fn still_covers(
   save.progress_carries_over(held, was_held, disk_of(before, owner))
 }
 
+// The packets and the confirmations that were true `before` still are.
+pub spec fn carry_over(after: Devices, before: Devices) -> Bool {
+  (every packet: Packet {
+    if is_truthful(packet, before) { is_truthful(packet, after) }
+  })
+    and every name, device in before {
+      every peer: DeviceName {
+        covers(disk_of(after, peer), after, name, device.confirmed_by(peer))
+      }
+    }
+}
+
 pub proof fn stay_true(after: Devices, before: Devices) {
   require moves_on(after, before) and are_true(before)
-  claim every packet: Packet {
+  claim carry_over(after, before)
+
+  prove every packet: Packet {
     if is_truthful(packet, before) { is_truthful(packet, after) }
   } by {
     match packet.message {
@@ -79,7 +93,7 @@ pub proof fn stay_true(after: Devices, before: Devices) {
     }
   }
 
-  claim every name, device in before {
+  prove every name, device in before {
     every peer: DeviceName {
       covers(disk_of(after, peer), after, name, device.confirmed_by(peer))
     }

@@ -130,7 +130,8 @@ pub spec fn is_up_to_date(disk: Save, other: Save, author: DeviceName) -> Bool {
     }
 }
 
-// What `device` may do to a save by itself. Only a sync brings other devices' counts and writes.
+// What `device` may do to a save by itself. Only a sync or an import brings other devices' counts
+// and writes.
 pub spec fn is_own_change(after: Save, before: Save, device: DeviceName) -> Bool {
   keeps_progress(after, before)
     and (every total: Total {

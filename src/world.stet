@@ -1,4 +1,6 @@
 // One player's devices, and the network between them.
+part world/proofs
+
 import ./act { Act }
 import ./basics { Count, DeviceName }
 import ./device { Device }
@@ -48,12 +50,6 @@ pub spec fn World.all_recorded(self, total: Total) -> Int {
   @devices.keys().sum(author => recorded(@ledger, author, total))
 }
 
-// No device ever counts a minute twice, or one that wasn't saved.
-pub proof fn never_overcounts(world: World, name: DeviceName, author: DeviceName, total: Total) {
-  claim disk_of(world.devices, name).share(total, author)
-    <= if world.devices.has(author) { recorded(world.ledger, author, total) } else { 0 }
-}
-
 spec fn is_genuine(packet: Packet, saves: [Save]) -> Bool {
   if packet.message is :offer(_, offered) { history.includes(saves, offered.value) } else { true }
 }
@@ -71,11 +67,6 @@ spec fn keeps_sessions(after: Devices, before: Devices) -> Bool {
 pub fn World.new(names: [DeviceName], seed: Int) -> World {
   devices = Map.of(names, name => (name, Device(name)))
   World { devices, offline: Set(), network: Network(seed) }
-}
-
-proof fn act_is_counted(after: Device, before: Device, entries: [Entry], act: Act) {
-  require counts_its_own(before, entries) and device.counts_act(after, before, act)
-  claim counts_its_own(after, entries + [Entry { device: before.name, act }])
 }
 
 fn acted(device: Device, act: Act) -> Device {
@@ -101,19 +92,9 @@ pub fn World.act(edit self, name: DeviceName, act: Act) {
   }
 
   @devices[name].act(act)
-  proof receipts.stay_true(@devices, old @devices)
+  proof act_is_counted(old self, @devices, name, act)
   @ledger = proof_only(@ledger + [Entry { device: name, act }])
-  prove counts_its_own(@devices[name], @ledger) by {
-    act_is_counted(@devices[name], (old @devices)[name], old @ledger, act)
-  }
-
-  prove every other, device in @devices { counts_its_own(device, @ledger) } by {
-    ledger.others_are_unchanged(old @ledger, Entry { device: name, act }, other)
-  }
-
-  proof history.stays_sound(@saves, @devices, old @devices, name)
-  proof history.stamps_stay_unique(@saves, @devices, old @devices, name)
-  @saves = proof_only(@saves + [disk_of(@devices, name)])
+  @saves = proof_only(saves_after(old self, @devices, name))
 }
 
 // Brings `source`'s save to `name` by cable, so it doesn't matter who is online.
@@ -144,15 +125,8 @@ pub fn World.import_save(edit self, name: DeviceName, source: DeviceName) {
   prove save.stamps_agree(@devices[name].saved, saved)
   @devices[name].take_in(saved)
   proof save.merge_makes_a_copy(@devices[name].saved, (old @devices)[name].saved, saved)
-  proof receipts.stay_true(@devices, old @devices)
-  prove every total: Total {
-    @devices[name].saved.share(total, name) == (old @devices)[name].saved.share(total, name)
-  }
-
-  prove counts_its_own(@devices[name], @ledger)
-  proof history.stays_sound(@saves, @devices, old @devices, name)
-  proof history.stamps_stay_unique(@saves, @devices, old @devices, name)
-  @saves = proof_only(@saves + [disk_of(@devices, name)])
+  proof news_is_not_counted(old self, @devices[name])
+  @saves = proof_only(saves_after(old self, @devices, name))
 }
 
 pub fn World.set_conditions(edit self, conditions: Conditions) { @network.conditions = conditions }
@@ -177,17 +151,9 @@ fn World.deliver(edit self, packet: Packet) {
   claim keeps_sessions(@devices, old @devices) and identical(@ledger, old @ledger)
 
   if @devices[packet.to].receive(packet) is some(reply) { @network.send(reply) }
-  proof receipts.stay_true(@devices, old @devices)
-  prove every total: Total {
-    @devices[packet.to].saved.share(total, packet.to)
-      == (old @devices)[packet.to].saved.share(total, packet.to)
-  }
-
-  prove counts_its_own(@devices[packet.to], @ledger)
+  proof news_is_not_counted(old self, @devices[packet.to])
+  @saves = proof_only(saves_after(old self, @devices, packet.to))
   proof receipts.reply_is_true(packet, @devices)
-  proof history.stays_sound(@saves, @devices, old @devices, packet.to)
-  proof history.stamps_stay_unique(@saves, @devices, old @devices, packet.to)
-  @saves = proof_only(@saves + [disk_of(@devices, packet.to)])
 }
 
 fn World.online(self) -> List<DeviceName> {
@@ -252,35 +218,6 @@ pub spec fn World.is_synced(self) -> Bool {
       if @is_online(name) and @is_online(peer) { not device.has_news_for(peer) }
     }
   }
-}
-
-// Once they have synced, any two online devices hold the same save.
-pub proof fn synced_devices_agree(world: World, a: DeviceName, b: DeviceName) {
-  require world.is_synced() and world.is_online(a) and world.is_online(b)
-  claim save.is_same(disk_of(world.devices, a), disk_of(world.devices, b))
-
-  save.same_if_neither_lacks_progress(disk_of(world.devices, a), disk_of(world.devices, b))
-}
-
-// Once they have all synced, each device's total has every saved minute, exactly once.
-pub proof fn synced_total_is_exact(world: World, name: DeviceName, total: Total) {
-  require world.is_synced() and world.offline.is_empty() and world.devices.has(name)
-  claim disk_of(world.devices, name).sum(total) == world.all_recorded(total)
-
-  saved = disk_of(world.devices, name)
-  names = world.devices.keys()
-  counted = saved.totals.get(total) else tally.Tally()
-  prove every author in names {
-    counted.share(author) == recorded(world.ledger, author, total)
-  } by {
-    synced_devices_agree(world, name, author)
-  }
-
-  prove every author: DeviceName { names.has(author) or counted.share(author) == 0 } by {
-    never_overcounts(world, name, author, total)
-  }
-
-  tally.sum_is_by_device(counted, names)
 }
 
 // Runs until each online device has had its save confirmed by all the others. Old packets may still
