@@ -44,3 +44,7 @@ pub fn Game.new(take fields: Fields) -> Game {
 
   Game { fields, wallets }
 }
+
+pub fn Game.story_names(self) -> List<Text> {
+  @fields.filter_map((name, kind) => if kind is :story(_) { name } else { none })
+}

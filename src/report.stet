@@ -54,8 +54,10 @@ fn field_text(game: Game, save: Save, name: Text, kind: Kind) -> Text {
 
 pub fn of(game: Game, save: Save, title: Str) -> Text {
   width = game.fields.map((name, _) => name.char_count()).max() else 0
-  lines = game.fields.map(
-    (name, kind) => "\n  {name.pad_end(width)}  {field_text(game, save, name, kind)}"
-  )
-  "{title}:{lines.join("")}"
+  var text = "{title}:"
+  for name, kind in game.fields {
+    text.add("\n  {name.pad_end(width)}  {field_text(game, save, name, kind)}")
+  }
+
+  text
 }

@@ -29,9 +29,7 @@ fn Simulation.must_act(edit self, name: DeviceName, act: Act) {
 
 // The branches that this lists are the ones that a later `choose` is about.
 fn Simulation.show(edit self, name: DeviceName, title: Str) -> Text {
-  for field, kind in copy @game.fields {
-    if kind is :story(_) { @must_act(name, :ask(field)) }
-  }
+  for story in @game.story_names() { @must_act(name, :ask(story)) }
 
   device = @world.devices[name]
   note = if device.has_unsaved() { " (without its unsaved progress)" } else { "" }
@@ -80,7 +78,7 @@ pub data Choice { story: Text, branch_count: Int }
 // The stories that have diverged in the save that `merge_all` showed.
 pub fn Simulation.open_choices(self) -> List<Choice> {
   saved = @world.devices[@home()].saved
-  @game.fields.keys()
+  @game.story_names()
     .map(story => Choice { story, branch_count: rivals.of(saved.story(story)).size })
     .filter(choice => choice.branch_count > 1)
 }

@@ -28,8 +28,10 @@ pub data Statement { earned: i128, spent: i128 }
 
 pub fn Statement.balance(self) -> i128 { @earned - @spent }
 
+const no_play = Save {}
+
 // Counts a save, and any play that a device has yet to merge into it.
-pub fn Wallet.statement(self, saved: Save, unsaved: Save = Save {}) -> Statement {
+pub fn Wallet.statement(self, saved: Save, unsaved: Save = no_play) -> Statement {
   // What a device's unsaved play adds is claimed by `Device.balance`.
   claim if identical(unsaved, Save {}) {
     due = @payers.sum(payer => payer.due(saved.story(payer.story)))
