@@ -1,35 +1,64 @@
 # savemerge
 
-Merges a player's offline progress field by field. What can be combined is combined, and rival story
-branches are kept whole for the player to choose between. The command plays a script on simulated
-consoles and phones, which crash and sync over an unreliable network. It prints the merged save, and
-asks for a choice only where a story has truly diverged.
+Players hate being asked which of two saved games to throw away. savemerge merges a player's offline
+progress field by field instead. It combines what can be combined, such as scores, items and play time,
+and it keeps rival story branches whole for the player to choose between.
 
-Build it with `stet build`, and then:
+The command plays a script on simulated consoles and phones, which crash and sync over an unreliable
+network. It prints the merged save, and asks for a choice only where a story has truly diverged.
 
-    $ tmp/main examples/road-trip.txt
-    Synced 2 devices. Packets so far: 43 sent, 18 lost, 3 repeated.
+## Running it
+This script is examples/two-devices.txt. It declares a game, and then plays it apart on two devices.
+
+    best high_score highest
+    collection badges
+    total minutes
+    story war ally=none reward=none
+    device console
+    device phone
+
+    phone: offline
+    phone: score high_score 7200
+    phone: collect badges outlaw
+    phone: add minutes 25
+    phone: advance war ally=rebels reward=longbow
+
+    console: score high_score 9100
+    console: collect badges knighted
+    console: add minutes 90
+    console: advance war ally=crown reward=greatsword
+
+Build the program with `stet build`, and run the script. Here `echo` answers the one question.
+
+    $ echo 2 | tmp/main examples/two-devices.txt
+    Synced 2 devices. Packets so far: 21 sent, 3 lost, 4 repeated.
     Merged save:
-      high_score    9100
-      fastest_lap   58
-      achievements  knighted, outlaw
-      minutes       115 (console 90, phone 25)
-      war           has diverged:
-        1) chapter=3 ally=crown reward=greatsword (played on console)
-        2) chapter=3 ally=rebels reward=longbow (played on phone)
-      romance       partner=mira
+      high_score  9100
+      badges      knighted, outlaw
+      minutes     115 (console 90, phone 25)
+      war         has diverged:
+        1) ally=crown reward=greatsword (played on console)
+        2) ally=rebels reward=longbow (played on phone)
     Which branch of war do you keep? Type 1 to 2, or just Enter to keep them all for now.
+    Synced 2 devices. Packets so far: 46 sent, 11 lost, 8 repeated.
+    Merged save:
+      high_score  9100
+      badges      knighted, outlaw
+      minutes     115 (console 90, phone 25)
+      war         ally=rebels reward=longbow
 
-An answer that isn't a listed number is asked for again, and the end of input keeps all the branches.
-An answer ends only at a line feed, with or without a carriage return before it.
+When the script ends, every device saves, comes online and syncs. A prompt then asks about each story
+that has diverged. An answer that isn't a listed number is asked for again, and an empty one or the end
+of input keeps all the branches. An answer ends only at a line feed, with or without a carriage return
+before it.
 
 `--seed N` changes what the network does. `--random N` goes on for N made-up lines after the script,
-and prints each one:
+and prints each one. This tries both on a longer example:
 
     $ tmp/main examples/road-trip.txt --random 200 --seed 4
 
-It exits with 2 if the options, the script or the input can't be used, with 101 if its output can't be
-written, and with 141 if that's a closed pipe. It writes no files.
+The program exits with 2 if the options, the script or the input can't be used, with 101 if its output
+can't be written, and with 141 if that's a closed pipe. It writes no files.
 
 ## Scripts
 A script declares the game's fields and devices first. Names and values are single words, and a
@@ -62,7 +91,11 @@ carriage return and line feed together, and lines are numbered that way.
 | `wait N` | The network runs for N rounds. Those in which nothing can happen take no time. |
 | `sync` | The network runs until the online devices agree. |
 
-When the script ends, every device saves, comes online and syncs.
+## Unsaved play
+A device judges play by its save, with whatever has synced in or been imported, and by its unsaved play.
+Once it has an unsaved step in a story, even one that changes no field, it goes by that branch until it
+saves or crashes, whatever arrives meanwhile. So it may take a step though `show` lists rivals, or spend
+coins that `show` says are gone.
 
 ## When it asks
 A branch is *behind* another if the other was at its ending, after at least as many steps, and played on
@@ -95,25 +128,64 @@ and open questions stay behind, and the phone's own are undisturbed. `--random` 
 The phone's save becomes a copy of the console's, unless the phone had saved something that the console
 lacks. Then it keeps that too, as it would in a sync, so an import never loses progress.
 
-## Where things are
-A node's rules are in src/device.stet, and the merge is in src/save.stet and the modules that it
-imports. src/scene.stet holds a story's values, src/rivals.stet decides when to ask, and src/wallet.stet
-works out what a wallet holds. src/network.stet and src/world.stet are the simulation. The rules about
-all devices together are claims on `World`. Only their proofs use src/ledger.stet, src/history.stet and
-src/receipts.stet.
-
 ## What's proved
-A device judges play by its save and its unsaved play. Once it has an unsaved step in a story, even one
-that changes no field, it goes by that branch until it saves or crashes, whatever arrives meanwhile. So
-it may take a step though `show` lists rivals, or spend coins that `show` says are gone.
+These promises to the player are proved, for any number of devices, whenever they crash, and whichever
+packets are lost, late, repeated or out of order:
 
-These hold for each device, whatever it's told to do and whatever it's sent:
+1. A saved best score never gets worse, and a saved item is never lost, whichever branch is chosen.
+2. Each saved minute is counted exactly once, and so is each saved `earn` and `spend`.
+3. A story's linked fields always come from one branch.
+4. The player is asked exactly when a story has diverged.
+5. A choice never discards a branch that arrived after the question, unless the player's own unsaved
+   steps carried on from it. It does discard one that was already there, and wasn't listed because it's
+   behind another or ends as a listed one does.
+6. An item is charged at most once, and a device never pays more than it knows a wallet to hold.
+7. When a sync ends, the online devices hold the same save.
+
+The proofs have these limits:
+- They cover the simulated devices and network (`World`), and not the command that drives them.
+- They don't rule out a panic or a sync that never ends.
+- They read a save by the same small lookups as the code, such as `Save.story` and `Tally.share`.
+- A simulated disk write happens whole or not at all, and packets are never corrupted or forged.
+
+The rest of this section says in full what's proved, by subject.
+
+### Playing and saving
 - No play, save, crash, sync, import or choice worsens a saved best score, loses a saved item, lowers
-  what has been counted for any device, or changes a branch that it keeps. A merge gives the better
-  score, and all the items of both sides.
+  what has been counted for any device, or changes a branch that it keeps.
 - A score, an item, an amount, a purchase or a step that's played is noted in its own fields and no
-  others. It's refused exactly when the item to buy is owned, the wallet doesn't hold enough, the total
-  would overflow or the story has diverged. The first of those is the reason, and nothing changes.
+  others.
+- Play is refused exactly when the item to buy is owned, the wallet doesn't hold enough, the total would
+  overflow or the story has diverged. The first of those is the reason, and nothing changes.
+- Saving merges all that was noted into the save. A device's latest step is saved at its next save or
+  choice, unless it crashes first.
+- Each device's own count is exactly what was added on it and saved before it next crashed. No device
+  ever counts more than that for another.
+
+### Stories
+- A story that has begun always has a branch.
+- A merge keeps each branch whole, never mistakes one for another, and drops one only if the other side
+  has replaced it. Playing and choosing never count another device's branch as replaced before it has
+  arrived.
+- A step adds one scene to the whole path of a longest branch, or to the opening, and takes all the
+  fields that it doesn't set from there. One that changes no field adds none.
+- A step remembers the scene that it was played from, and all that the branches it replaces did, each
+  with its count of steps. It remembers nothing else.
+- Going back to an earlier scene is never undone by a visit to it from before two routes parted. It can
+  be undone, unasked, by another route that took at least as many steps to get there and played on,
+  even if that was played first.
+
+### Questions and choices
+- There's a question exactly when two branches that are behind no other end differently. It lists each
+  such ending once, and no branch that's behind another. Asking it doesn't disturb unsaved play.
+- Choosing a listed branch of an open question succeeds. It saves that branch in place of all that the
+  story had when the question was asked, listed or not.
+- A choice keeps the player's unsaved steps, and any branch that has come since, unless those steps
+  carried on from it. Every other field, and every other story, is saved as usual.
+- A choice remembers the scenes of the branches that end as the chosen one does and are behind no other,
+  and of the branches directly behind these. It remembers nothing else.
+
+### Coins and purchases
 - A `spend` or a `buy` takes exactly its amount from the balance that its device knows, and never
   takes that below zero.
 - An item has at most one payment, and no payment is there without its item. A merge keeps the one from
@@ -122,92 +194,84 @@ These hold for each device, whatever it's told to do and whatever it's sent:
 - A wallet's earned is exactly its opening, the earnings and what stories pay, and its spent is the
   spendings and the payments. A story that has begun pays it from one branch: of those that are behind
   no other, the one that pays it least.
-- Saving merges all that was noted into the save, and only what's saved is sent. Neither a sync nor a
-  question disturbs unsaved play, and a sync doesn't change a question that's open.
-- A merge keeps each story branch whole, and drops one only if the other side has replaced it. Playing
-  and choosing never count another device's branch as replaced before it has arrived.
-- A story that has begun always has a branch.
-- A step adds one scene to the whole path of a longest branch, or to the opening, and takes all the
-  fields that it doesn't set from there. One that changes no field adds none.
-- There's a question exactly when two branches that are behind no other end differently. It lists each
-  such ending once, and no branch that's behind another.
-- A step remembers the scene that it was played from, and all that the branches it replaces did, each
-  with its count of steps. A choice remembers those of the branches that end as the chosen one does and
-  are behind no other, and of the branches directly behind these. Neither remembers anything else.
-- Going back to an earlier scene is never undone by a visit to it from before two routes parted. It can
-  be undone, unasked, by another route that took at least as many steps to get there and played on,
-  even if that was played first.
-- Choosing a listed branch of an open question succeeds. It saves that branch in place of all that the
-  story had when the question was asked, listed or not. It keeps the player's unsaved steps, and any
-  branch that has come since, unless those steps carried on from it. Every other field, and every other
-  story, is saved as usual.
 
-These hold for any number of devices together, whenever they crash, and whichever packets are lost,
-late, repeated or out of order:
-- Each device's own count is exactly what was added on it and saved before it next crashed. No device
-  ever counts more than that for another.
-- A merge never mistakes one branch of a story for another. A device's latest step is saved at its next
-  save or choice, unless it crashes first.
+### Syncs and imports
+- Only what's saved is sent. A sync disturbs neither unsaved play nor a question that's open.
+- A merge gives the better score, and all the items of both sides.
+- When a sync ends, the online devices hold the same scores, items, payments, counts and branches.
+- When the closing sync ends, every device's total counts each saved minute exactly once, and each of
+  its wallets does the same for each saved `earn` and `spend`.
+- A round changes nothing, not even the network's luck, if no packet is on its way and no online device
+  has anything to send. Those are the rounds that a `wait` leaves out.
 - An import merges in just what its source has saved. If the source has all of the device's saved
   progress, the two then hold the same scores, items, payments, counts and branches.
 - An import changes nothing on its source or on any third device, and nothing in the network or in who
   is online. It leaves its own device's unsaved play and open questions as they were.
-- A round changes nothing, not even the network's luck, if no packet is on its way and no online device
-  has anything to send. Those are the rounds that a `wait` leaves out.
-- When a sync ends, the online devices hold the same scores, items, payments, counts and branches.
-- When the closing sync ends, every device's total counts each saved minute exactly once, and each of
-  its wallets does the same for each saved `earn` and `spend`.
-
-The proofs cover the simulated devices and network (`World`), and not the command that drives them.
-They don't rule out a panic or a sync that never ends. They read a save by the same small lookups as the
-code, such as `Save.story` and `Tally.share`.
 
 ## What's only tested
-- That a sync ends, which depends on the network's luck, and that nothing panics.
-- That a `wait` runs all of its other rounds, and that a very long one ends once there's nothing to send.
-- That between syncs a device holds exactly what it has heard of, and so that no score, item or
-  payment appears that nobody played. Random runs, with two fields of each kind, are compared with a
-  model that keeps one diary of all that was saved.
-- That a whole game has the same rivals however its values and devices are spelled, and the order and
-  labels of the rivals.
-- That the question which a choice answers is the one that was last printed.
-- Reading scripts and turning their lines into acts and imports, what's printed, and the prompt. That
-  includes where a line ends, which wallet was declared first, and which fields pay it.
-- How often the network loses, delays and repeats packets, and that an offline device is cut off.
-
-A simulated disk write happens whole or not at all, and packets are never corrupted or forged.
+- A sync ends, though that depends on the network's luck, and nothing panics.
+- A `wait` runs all of its other rounds, and a very long one ends once there's nothing to send.
+- Between syncs a device holds exactly what it has heard of, so no score, item or payment appears that
+  nobody played. Random runs, with two fields of each kind, are compared with a model that keeps one
+  diary of all that was saved.
+- A whole game has the same rivals however its values and devices are spelled, and they're listed in the
+  right order and with the right labels.
+- The question that a choice answers is the one that was last printed.
+- Scripts are read and turned into acts and imports as described above. That includes where a line ends,
+  which wallet was declared first, and which fields pay it.
+- The saves, the refusals and the prompt are printed as described, and answers are read that way.
+- The network loses, delays and repeats packets as often as it's told to, and an offline device is cut off.
 
 ## How it scales
-Each branch carries its whole path, and a sync merges whole saves. So the time grows with the square
-of a story's steps, with the save's size times the number of syncs, and with the cube of the number of
-devices. 10,000 steps in one story take 0.2 seconds, and 100,000 about 25. Each of these takes 1 to 3
-seconds: 3,000 items with a sync after each, 100 devices that all diverge, and a story whose routes part
-and meet 5,000 times. An offer to a device that's away costs the same for any save.
+These times are rough, and come from one machine. The network has its default chances unless a row says
+otherwise.
 
-Each step makes one new scene, which holds the values of all of the story's fields, and which saves and
-devices then share. So a story's fields add time and memory in proportion to the fields times the steps.
-These are about the same whether or not each step is saved, and synced or imported:
-
-| Fields | Steps | Seconds | Memory |
+| Subject | Script | Devices | Seconds |
 |-|-|-|-|
-| 100 | 10,000 | 0.3 | 13 MB |
-| 2,000 | 2,000 | 0.1 | 15 MB |
-| 10,000 | 10,000 | 2 | 370 MB |
+| Steps | 10,000 steps in one story | 1 | 0.2 |
+| | 100,000 steps | 1 | 25 |
+| | Two routes that part and meet 5,000 times, with a sync each time | 2 | 2 |
+| Fields | 10,000 steps in a story of 100 fields (12 MB) | 1 or 2 | 0.2 |
+| | 2,000 steps of 2,000 fields (15 MB) | 1 or 2 | 0.1 |
+| | 10,000 steps of 10,000 fields (380 MB) | 1 or 2 | 2 |
+| | Both play 10,000 steps of 100 fields, and one imports the other after each | 2 | 11 |
+| Syncs | 3,000 items, with a sync after each | 2 | 2 |
+| | The same | 3 | 5 to 7 |
+| | Every device plays a different branch | 100 | 2 |
+| Imports | 100,000 imports of a small save | 2 | 0.1 |
+| | 3,000 items, with an import after each | 2 | 0.2 |
+| | 20,000 items, with an import after each | 2 | 13 |
+| Wallets | 100,000 earnings and spendings, with a sync after every tenth | 2 | 0.2 |
+| | The same, in a save that holds 1,000 bought items | 2 | 19 |
+| | 50,000 purchases | 1 | 3 to 8 |
+| Network | A wait of 10 million rounds, with an offer to an offline device in each | 2 | 3 |
+| | 100 saves with a sync after each, and `delay` and `repeat` at 99 | 3 | 45 |
 
-Routes that were played apart share no scenes, so comparing them takes longer with more fields. If two
-devices each play those 10,000 steps of 100 fields, and one imports the other after every step, it takes
-about 10 seconds. Each `spend` or `buy` also reads all the fields of the stories that pay its wallet.
+- **Steps.** Each branch carries its whole path, so time grows with the square of a story's steps.
+- **Fields.** Each step makes one scene of all the story's fields, so they add time and memory in
+  proportion to the fields times the steps. Saves and devices share that scene, so it makes little
+  difference whether each step is saved, synced or imported. Routes that were played apart share none,
+  and take longer to compare.
+- **Syncs and imports.** Each merges whole saves, so time grows with the save's size times their number.
+  A sync's time also grows with the cube of the number of devices.
+- **Wallets.** Each `spend` or `buy` adds up the prices of all that was bought, and reads all the fields
+  of the stories that pay its wallet.
+- **Network.** Once no packet is on its way and no online device has anything to send, the rest of a
+  `wait` takes no time. But an offer to an offline device is sent and counted in every round, at the same
+  cost for any save, so that wait runs to its end. With `delay` and `repeat` both near 99, a packet stays
+  on its way for thousands of rounds, and long scripts are very slow.
 
-100,000 earnings and spendings, with a sync after every tenth, take 0.2 seconds, or about 18 if the save
-also holds 1,000 bought items. Each `spend` or `buy` adds up the prices of all that was bought, so 50,000
-purchases take 4 to 8 seconds.
+## Where things are
+| Subject | Files in src/ |
+|-|-|
+| The rules that each device follows | device.stet and device/, with act.stet and packet.stet |
+| A save, and how it's merged | save.stet, with scores.stet, inventory.stet, tally.stet, story.stet and scene.stet |
+| Which branches are rivals, choosing one, and taking a step | rivals.stet, choosing.stet and stepping.stet, with visits.stet |
+| What a wallet holds | wallet.stet and payer.stet |
+| All devices together, and the claims about them | world.stet and network.stet |
+| What only the proofs of those claims use | world/proofs.stet, ledger.stet, history.stet and receipts.stet |
+| The command | main.stet, script.stet and script/, game.stet, simulation.stet, improvise.stet and report.stet |
 
-An import merges whole saves too. 100,000 imports of a small save take 0.1 seconds, 3,000 items with an
-import after each take 0.3, and 20,000 take about 13.
-
-Once no packet is on its way and no online device has anything to send, the rest of a `wait` takes no
-time. But an offer to a device that's offline is sent and counted in every round, so that wait runs to
-its end, at 2 to 3 million rounds a second.
-
-With `delay` and `repeat` both near 99, a packet stays on its way for thousands of rounds, and long
-scripts are very slow. On three devices, 100 saves with a sync after each then take about 40 seconds.
+A module's tests are beside it. src/command/ tests the whole command, with a file for each subject, and
+src/model.tests compares devices with the model. The scripts in test/ run the built program, mostly on
+large inputs. To check a change, run `stet prove --thorough` and then `stet test --thorough --scripts`.
