@@ -23,21 +23,17 @@ These are the ones that neither SPEC.md nor README.md gives.
 ### Branches
 - An ending is the values of all of a story's fields. Steps are counted from the opening, and neither a choice nor a step that changes nothing counts. Where routes have met, the count goes on from the longest.
 - A branch that's behind another is no rival even if that other is itself behind a third.
-- A step remembers every scene that the branches it replaces played on from, with its count of steps. A choice remembers those scenes only for the branches that end as the chosen one does and are behind no other, and for the branches directly behind these. It follows no chain.
 - Rivals are listed in the alphabetical order of their routes. That goes by character code, so `Zoo` comes before `apple`. Where several routes end alike, the longest, or of those the first in the alphabet, gives the label, and is the route that a step or a choice goes on from.
 
 ### Choices
 - The player may put off a choice for as long as they like. That one story can't advance on a device that knows of the rival, and everything else goes on.
 - A crash forgets the question, so it has to be shown again before it's answered.
-- A branch that was in the save when the question was asked, and is only behind a rejected one, goes with it.
 - The player is asked again about what turns up after a choice: a rejected branch that was played further, another device's own copy of a rejected route, or a different choice that another device made before they synced. That's unless the rule on being behind leaves just one ending, as it does when two devices choose alike.
 - The closing questions are answered on the first device declared.
 
 ### Totals and wallets
 - A total only grows. Each device may add up to 2^63 - 1 to it, and the same goes for its `earn`s and for its `spend`s in each wallet. More is refused. Prices don't count toward that limit.
-- The first refusal that applies is reported: the item is already owned, whether bought or collected; the wallet doesn't hold enough; that limit would be passed.
-- An item that was bought on several devices is charged to the first declared of the wallets used, at the lowest price paid from it. Collecting it free elsewhere refunds nothing.
-- A story pays what its ending's fields say, or its opening's if it hasn't begun. While it has diverged, each wallet counts the least that any listed branch pays it in all, so two wallets may go by different branches. A step may lower a paying field, and is never refused for that.
+- A story pays what its ending's fields say, or its opening's if it hasn't begun. While it has diverged, two wallets may go by different branches, since each counts the one whose fields pay it least in all. A step may lower a paying field, and is never refused for that.
 - While unsaved steps hold a device on their branch, it counts what that story pays by that branch alone. So until it saves, it can't spend what a branch that arrived meanwhile pays.
 - A balance that's below zero stays so until earnings cover it, even if the debt is for what a rejected branch's reward bought.
 

@@ -101,7 +101,8 @@ coins that `show` says are gone.
 A branch is *behind* another if the other was at its ending, after at least as many steps, and played on
 from there. Such a branch is no rival, so you can do the same errands in a different order on two
 devices, go further on one, and not be asked. A story has diverged when two branches that are behind no
-other end differently. NOTES.md says how steps are counted, and what a step or a choice remembers.
+other end differently. NOTES.md says how steps are counted. "What's proved" below says which scenes a step
+or a choice remembers having played on from.
 
 This has a limit. A branch that took more steps to reach a scene than the other did is still a rival,
 since you may have gone back there on purpose. So you're asked to choose between "cave, lair" and
@@ -110,11 +111,13 @@ since you may have gone back there on purpose. So you're asked to choose between
 ## Wallets
 A wallet prints as `30 (earned 150, spent 120)`. Earned is the opening, all earnings and what stories
 pay. Spent is all spending and prices. A device refuses to pay more than it knows the wallet to hold,
-or to buy an item that it has. Devices that spend the same coins apart keep all that they bought, and
-the balance goes below zero.
+or to buy an item that it has bought or collected. Devices that spend the same coins apart keep all that
+they bought, and the balance goes below zero.
 
-An item that's bought on two devices is charged once, and a quest that's finished on two pays once. A
-wallet never brings a question. NOTES.md says which price counts, and what a diverged story pays.
+An item that's bought on several devices is charged once, to the first declared of the wallets used, at
+the lowest price paid from it. Collecting it free elsewhere refunds nothing. A quest that's finished on
+two devices pays once, and a story that has diverged pays the least that any listed branch does. A
+wallet never brings a question.
 
 N runs from 1, and an opening or a paying field from 0, up to 2^63 - 1. A `pays` line comes after its
 story and its wallet, and a field can have only one. That field's values have to be in plain digits,
@@ -135,7 +138,7 @@ packets are lost, late, repeated or out of order:
 1. A saved best score never gets worse, and a saved item is never lost, whichever branch is chosen.
 2. Each saved minute is counted exactly once, and so is each saved `earn` and `spend`.
 3. A story's linked fields always come from one branch.
-4. The player is asked exactly when a story has diverged.
+4. When a device shows a story, it asks for a choice exactly when that story has diverged.
 5. A choice never discards a branch that arrived after the question, unless the player's own unsaved
    steps carried on from it. It does discard one that was already there, and wasn't listed because it's
    behind another or ends as a listed one does.
